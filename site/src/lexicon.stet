@@ -1,0 +1,47 @@
+// The built-in list of words, from which every swirl has to come.
+import ./inflection { Kind }
+import ./word { Word }
+
+const nouns: Str = embed "words/nouns.txt"
+const verbs: Str = embed "words/verbs.txt"
+const doubling_verbs: Str = embed "words/doubling_verbs.txt"
+const adjectives: Str = embed "words/adjectives.txt"
+const others: Str = embed "words/others.txt"
+
+// The words are in alphabetical order.
+pub type Lexicon { pub readonly words: List<Word> }
+
+pub fn Lexicon.new(texts: [Text]) -> Lexicon {
+  Lexicon { words: texts.sorted().map(text => Word(text)) }
+}
+
+pub fn Lexicon.built_in() -> Lexicon {
+  var texts = Set<Text>()
+  add_forms(edit texts, nouns, :noun)
+  add_forms(edit texts, verbs, :verb)
+  add_forms(edit texts, doubling_verbs, :doubling_verb)
+  add_forms(edit texts, adjectives, :adjective)
+  add_forms(edit texts, others, :other)
+  Lexicon(texts.into_list())
+}
+
+fn add_forms(edit texts: Set<Text>, list: Str, kind: Kind) {
+  for word in list.words() {
+    for form in inflection.forms(word, kind) { texts.add(form) }
+  }
+}
+
+pub fn Lexicon.find(self, text: Str) -> Word? {
+  claim (result is none) == not @words.any(word => word.text == text)
+  claim if result is some(word) { word.text == text and @words.has(word) }
+
+  @words.first_where(word => word.text == text)
+}
+
+// The first few words that begin with `start` and go on from there, shortest first.
+pub fn Lexicon.completions(self, start: Str, most: Size) -> List<Text> {
+  var found = @words.filter(word => word.text.size > start.size and word.text.starts_with(start))
+  found.sort_by(word => word.text.size)
+  found.truncate(most)
+  found.map(word => word.text)
+}

@@ -1,0 +1,27 @@
+test "the list has words of every kind, with their endings" {
+  lexicon = Lexicon.built_in()
+  for text in [
+    "nugget", "nuggets", "sluicing", "panned", "muddiest", "through", "aback", "zymurgy",
+  ] {
+    expect lexicon.find(text)?.text == text
+  }
+
+  for text in ["", "go", "nuggeted", "paned", "Nugget", "abcdefghij"] {
+    expect lexicon.find(text) is none
+  }
+}
+
+test "each word is listed once, and is 3 to 18 plain letters" {
+  words = Lexicon.built_in().words
+  expect words.size > 36_000
+  for i, word in words {
+    expect 3 <= word.text.size <= 18 and word.text.bytes.all(letter => letter is 'a'..='z')
+    expect i == 0 or words[i - 1].text < word.text
+  }
+}
+
+test "completions are the shortest words that go on from what's typed" {
+  lexicon = Lexicon(["golden", "gold", "goldfish", "golds", "marigold", "goldenrod"])
+  expect lexicon.completions("gold", 3) == ["golds", "golden", "goldfish"]
+  expect lexicon.completions("silver", 3) == []
+}

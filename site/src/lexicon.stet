@@ -2,7 +2,7 @@
 import ./inflection { Kind }
 import ./word { Word }
 
-const nouns: Str = embed "words/nouns.txt"
+pub const nouns: Str = embed "words/nouns.txt"
 const verbs: Str = embed "words/verbs.txt"
 const doubling_verbs: Str = embed "words/doubling_verbs.txt"
 const adjectives: Str = embed "words/adjectives.txt"

@@ -1,0 +1,33 @@
+// The rival prospectors. A rival has no score of their own: they swirl the same deal by the same
+// rules, and their pan is weighed like the player's.
+import ./deal { Deal, safe_words }
+import ./lexicon { Lexicon }
+import ./pan { Pan, swirls_allowed }
+import ./word { Word }
+
+pub table Rival | full_name: Str   | nickname: Str | longest_word: Int | habit: Str {
+  pete          | "Greenhorn Pete" | "Pete"        | 5                 | "knows no word over five letters"
+  sal           | "Sourdough Sal"  | "Sal"         | 7                 | "knows no word over seven letters"
+  ida           | "Old Ida"        | "Ida"         | 99                | "knows every word on the list"
+}
+
+// Each swirl is the word that washes the most gravel, of those that the rival knows to be safe.
+// Nobody plans ahead, so even Ida can be beaten.
+pub fn Rival.play(self, deal: Deal, lexicon: Lexicon) -> Pan {
+  claim result.deal == deal and result.swirls.size == 5
+  claim every swirl in result.swirls { lexicon.words.any(word => word.text == swirl.text) }
+  claim every nugget in deal.gold { result.keeps(nugget) }
+
+  known = safe_words(deal.gold, lexicon).filter(word => word.text.size <= @longest_word)
+  var pan = Pan(deal)
+  for _ in 0..swirls_allowed {
+    swirl = best_swirl(known, pan.gravel()) else panic("no short word spares the gold")
+    pan.swirl(swirl.text, lexicon) catch _ { panic("a rival's swirls are listed, and five") }
+  }
+
+  pan
+}
+
+fn best_swirl(known: [Word], gravel: [Word]) -> Word? {
+  known.max_by(swirl => (gravel.count(word => swirl.washes(word)), -swirl.text.size))
+}

@@ -1,0 +1,27 @@
+import ./helpers { simple_deal, simple_lexicon, would_wash }
+
+fn swirl_texts(pan: Pan) -> List<Text> { pan.swirls.map(swirl => swirl.text) }
+
+test "a rival takes the biggest safe bite that they have a word for" {
+  expect swirl_texts(Rival.pete.play(simple_deal(), simple_lexicon()))[..4]
+    == ["lump", "kids", "golf", "spa"]
+  expect swirl_texts(Rival.ida.play(simple_deal(), simple_lexicon()))[..3]
+    == ["dumplings", "golf", "spa"]
+}
+
+test "a rival keeps the gold, and is weighed on just what their swirls leave" {
+  lexicon = Lexicon.built_in()
+  for number in [1, 8, 9999] {
+    deal = Deal.numbered(number, lexicon)
+    var gravel_to_beat = 197
+    for rival in Rival.all {
+      pan = rival.play(deal, lexicon)
+      swirls = swirl_texts(pan)
+      left = deal.gravel.count(stone => not swirls.any(swirl => would_wash(swirl, stone.word.text)))
+      expect pan.assay().gravel == left and pan.assay().nuggets == 3
+      expect swirls.all(swirl => swirl.size <= rival.longest_word)
+      expect left < gravel_to_beat
+      gravel_to_beat = left
+    }
+  }
+}

@@ -6,6 +6,7 @@ pub const floor_radius = 432.0
 pub const rim_radius = 484.0
 
 // The type is monospaced, so a stone's size is known without measuring its word.
+pub const typeface = "ui-monospace, Menlo, Consolas, 'DejaVu Sans Mono', monospace"
 const letter_width = 0.6
 const padding = 0.85
 const height_in_ems = 1.38

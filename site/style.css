@@ -6,6 +6,12 @@
   --font-heading: "Iowan Old Style", "Palatino Linotype", Georgia, "Liberation Serif", serif;
   --font-words: ui-monospace, Menlo, Consolas, "DejaVu Sans Mono", monospace;
   --gold: #ffd23f;
+  --paper: #f5ead2;
+  --paper-edge: #d8c59c;
+  --ink: #33261a;
+  --faded-ink: #6c5a42;
+  --rust: #a82c12;
+  --water: #12708c;
   background: #0d2f36;
 }
 
@@ -19,6 +25,7 @@ body { background: none }
   max-width: 92rem;
   margin: 0 auto;
   padding-right: 1.25rem;
+  background: none;
 }
 
 .claim > header { grid-area: header; padding-top: 0.9rem }
@@ -26,3 +33,51 @@ h1 { color: var(--gold); font-size: 1.9rem; text-shadow: 0 2px 6px rgb(0 0 0 / 0
 
 .stage { grid-area: stage; position: relative }
 .stage canvas { position: absolute; inset: 0; width: 100%; height: 100% }
+
+.desk {
+  grid-area: desk;
+  display: flex;
+  flex-direction: column;
+  gap: 0.75rem;
+  max-height: calc(100% - 1rem);
+  align-self: start;
+  overflow-y: auto;
+  padding: 1rem 1.1rem;
+  border-radius: 0.9rem;
+  background: linear-gradient(#f9f1de, var(--paper));
+  color: var(--ink);
+  box-shadow: 0 0 0 1px rgb(0 0 0 / 0.4), 0 12px 30px rgb(0 0 0 / 0.45);
+}
+
+.desk > footer { display: flex; flex-wrap: wrap; gap: 0.5rem }
+.desk > footer > * { flex: 1; white-space: nowrap }
+
+/* The suggestions lie in a strip that's kept clear for them, so they never hide the forecast. */
+.suggestions, .suggestions [role="listbox"] {
+  padding: 0;
+  border: 0;
+  background: none;
+  box-shadow: none;
+}
+
+.suggestions [role="listbox"] {
+  grid-auto-flow: column;
+  grid-auto-columns: max-content;
+  gap: 0.3rem;
+  max-width: min(24.5rem, 100vw - 3rem);
+  overflow-x: auto;
+  scrollbar-width: none;
+}
+
+.suggestions [role="option"] {
+  min-height: 0;
+  height: 1.6rem;
+  padding: 0 0.55rem;
+  border-radius: 1rem;
+  background: #e9d9b4;
+  color: var(--ink);
+  font: 0.85rem var(--font-words);
+  cursor: pointer;
+}
+
+.suggestions [aria-selected="true"] { background: var(--ink); color: var(--paper) }

@@ -13,7 +13,7 @@ pub fn paint_pan(pen: CanvasRenderingContext2D) {
 }
 
 fn paint_rim(pen: CanvasRenderingContext2D) {
-  shadow = pen.create_radial_gradient(6, 10, rim_radius - 30.0, 4, 6, rim_radius + 12.0)
+  shadow = pen.create_radial_gradient(0, 3, rim_radius - 20.0, 0, 3, rim_radius + 13.0)
   shadow.add_color_stop(0, "rgb(2 14 18 / 0.8)")
   shadow.add_color_stop(1, "rgb(2 14 18 / 0)")
   pen.fill_style = shadow

@@ -9,7 +9,7 @@ view Page() {
     <header>
       <h1>"Panning for Words"</h1>
     </header>
-    <div class="stage"><PanCanvas pan={game.pan} stamp="PAN No. 8"/></div>
+    <div class="stage"><PanCanvas pan={game.pan} draft={game.draft} stamp="PAN No. 8"/></div>
     <div class="desk">
       if not game.pan.is_finished() { <SwirlForm/> }
       <Ledger pan={game.pan}/>

@@ -1,6 +1,6 @@
 // Paints the empty pan, around the pen's origin.
 import browser
-import math { tau }
+import math { pi, tau }
 import random
 import ./stone { floor_radius, rim_radius, typeface }
 
@@ -53,6 +53,25 @@ fn paint_black_sand(pen: CanvasRenderingContext2D) {
       (angle, radius) = (rng.float() * tau, rng.float().sqrt() * floor_radius)
       pen.fill_rect(radius * angle.cos(), radius * angle.sin(), 2.2, 2.2)
     }
+  }
+}
+
+// The streaks of foam that go round during a swirl.
+pub fn paint_whirl(pen: CanvasRenderingContext2D, progress: F64) {
+  strength = (pi * progress).sin()
+  pen.fill_style = "rgb(70 170 200 / {(0.22 * strength).to_fixed(3)})"
+  fill_disc(pen, floor_radius + 10.0)
+
+  var rng = random.new(1896)
+  pen.line_cap = :round
+  pen.stroke_style = "rgb(225 248 255 / {(0.4 * strength).to_fixed(3)})"
+  for _ in 0..34 {
+    radius = rng.float().sqrt() * floor_radius
+    start = tau * (rng.float() + progress * (2.4 - radius / floor_radius))
+    pen.line_width = 1.5 + 4.0 * rng.float()
+    pen.begin_path()
+    pen.arc(0, 0, radius, start, start + 0.3 + 0.7 * rng.float())
+    pen.stroke()
   }
 }
 

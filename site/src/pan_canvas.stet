@@ -1,30 +1,64 @@
-// The canvas that shows a pan.
+// The canvas that shows a pan. It's only painted when something changes.
 import browser
 import ./heap
-import ./paint_pan { paint_pan, stamp_rim }
+import ./motion
+import ./paint_pan { paint_pan, paint_whirl, stamp_rim }
 import ./paint_stone { paint_stones }
 import ./pan { Pan }
+import ./stone { Stone }
+import ./word { Word }
 
 // The canvas's shorter side is this long in the picture's units.
 const picture_size = 1000.0
 
-pub view PanCanvas(pan: Pan, stamp: Str) {
+const swirl_ms = 1700.0
+
+pub view PanCanvas(pan: Pan, draft: Word, stamp: Str) {
   var size = (0.0, 0.0)
-  live stones = heap.arrange(pan)
+  var stones: List<Stone> = []
+  var progress = 1.0
+
+  // The words that a swirl washes keep their color until they've left the pan.
+  live highlight = match pan.swirls.last() {
+    some(swirl) if @progress < 0.8 and draft.text.is_empty() => swirl
+    else => draft
+  }
+
+  // A swirl that comes before the last has settled carries on from where the stones are.
+  task move_stones {
+    restart on pan
+
+    (before, after) = (copy @stones, heap.arrange(pan))
+    if not Window.matches_media("(prefers-reduced-motion: reduce)") {
+      @progress = 0.0
+      started = await Window.next_frame()
+      while @progress < 1.0 {
+        @stones = motion.between(before, after, @progress)
+        now = await Window.next_frame()
+        @progress = (now - started) / swirl_ms
+      }
+    }
+
+    (@stones, @progress) = (after, 1.0)
+  }
+
+  task repaint {
+    restart on @stones, @progress, @size, @highlight, stamp
+
+    await next_draw()
+    pen = cleared_pen(@size.0, @size.1) else return
+    (sway_x, sway_y) = motion.sway(@progress)
+    pen.translate(sway_x, sway_y)
+    paint_pan(pen)
+    stamp_rim(pen, pan.swirls.map(swirl => swirl.text.upper_ascii()).join(" · "), true)
+    stamp_rim(pen, stamp, false)
+    if @progress < 1.0 { paint_whirl(pen, @progress) }
+    paint_stones(pen, @stones, @highlight)
+  }
 
   fn watch_size(canvas: HTMLCanvasElement) {
     ResizeObserver(_ => @size = (F64(canvas.client_width), F64(canvas.client_height)))
       .observe(canvas)
-  }
-
-  task repaint {
-    restart on @stones, @size, stamp
-
-    await next_draw()
-    pen = cleared_pen(@size.0, @size.1) else return
-    paint_pan(pen)
-    stamp_rim(pen, stamp, false)
-    paint_stones(pen, @stones)
   }
 
   <canvas id="pan" role="img" aria-label={describe(pan)} on.mount={watch_size(element)}></canvas>
@@ -38,12 +72,20 @@ fn describe(pan: Pan) -> Text {
 fn cleared_pen(width: F64, height: F64) -> CanvasRenderingContext2D? {
   canvas = document.element("canvas#pan")
   ratio = window.device_pixel_ratio
-  canvas.width = (width * ratio).round().to_int_clamped(1, 8192)
-  canvas.height = (height * ratio).round().to_int_clamped(1, 8192)
+  pixels = (to_pixels(width * ratio), to_pixels(height * ratio))
+  if (canvas.width, canvas.height) != pixels {
+    canvas.width = pixels.0
+    canvas.height = pixels.1
+  }
+
   pen = try canvas.get_context("2d")
+  pen.reset_transform()
+  pen.clear_rect(0, 0, pixels.0, pixels.1)
   scale = min(width, height) * ratio / picture_size
   pen.set_transform(scale, 0, 0, scale, width * ratio / 2.0, height * ratio / 2.0)
   pen.text_align = :center
   pen.text_baseline = :middle
   pen
 }
+
+fn to_pixels(length: F64) -> Int { length.round().to_int_clamped(1, 8192) }

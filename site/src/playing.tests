@@ -2,7 +2,11 @@
 // "agate", were worked out apart from the game.
 import test_tabs { BrowserTab, css, open_tab }
 
-pub fn open_pan() -> BrowserTab { open_tab("/") }
+pub fn open_pan() -> BrowserTab {
+  tab = open_tab("/")
+  tab.set_frame_rate(2)
+  tab
+}
 
 pub fn swirl(tab: BrowserTab, words: [Str]) {
   for word in words {

@@ -1,0 +1,58 @@
+import test_tabs { BoundingBox, BrowserTab, css, wait }
+import ./deal { Deal }
+import ./helpers { would_wash }
+import ./lexicon { Lexicon }
+import ./playing { open_pan, swirl }
+
+with test_tabs
+
+fn laid_out(swirls: [Str]) -> List<Stone> {
+  lexicon = Lexicon.built_in()
+  var pan = Pan(Deal.numbered(8, lexicon))
+  for text in swirls { pan.swirl(text, lexicon) }
+  heap.arrange(pan)
+}
+
+// Where a point of the picture is, in pixels from the canvas's corner.
+fn on_canvas(box: BoundingBox, x: F64, y: F64) -> (F64, F64) {
+  scale = min(box.width, box.height) / 1000.0
+  (box.width / 2.0 + x * scale, box.height / 2.0 + y * scale)
+}
+
+// Names the color of the bare stone, just to the left of its word.
+fn color_of(tab: BrowserTab, box: BoundingBox, stone: Stone) -> Text {
+  reach = stone.width() / 2.0 - 0.38 * stone.size
+  (x, y) = on_canvas(box, stone.x - reach, stone.y - reach * stone.tilt)
+  color = tab.color_at(css("#pan"), x, y)
+  if color.r > 200 and color.g > 170 and color.b < color.r - 40 { return "gold" }
+  if color.r > color.g + 80 { return "red" }
+  if color.b > color.r + 60 { return "blue" }
+  if color.r > 90 and (color.r - color.b).abs() < 50 { "gray" } else { "bare pan" }
+}
+
+test "the stones that a word would wash turn blue, or red if they're gold" {
+  set_time_limit(120s)
+  tab = open_pan()
+  tab.type("Your word", "coral")
+  wait(3s)
+  box = tab.bounding_box(css("#pan"))
+  for stone in laid_out([]) {
+    expected = match (stone.mineral, would_wash("coral", stone.word.text)) {
+      (:gold, true) => "red"
+      (:gold, false) => "gold"
+      (:gravel, true) => "blue"
+      (:gravel, false) => "gray"
+    }
+
+    expect (stone.word.text, color_of(tab, box, stone)) == (stone.word.text, expected)
+  }
+}
+
+test "after three swirls, the canvas has the stones that are left" {
+  tab = open_pan()
+  swirl(tab, ["introduces", "milkshake", "warping"])
+  wait(3s)
+  box = tab.bounding_box(css("#pan"))
+  colors = laid_out(["introduces", "milkshake", "warping"]).map(stone => color_of(tab, box, stone))
+  expect colors == List<Text>.filled(27, "gray") + List<Text>.filled(3, "gold")
+}

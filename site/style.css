@@ -29,6 +29,7 @@ body { background: none }
 }
 
 .claim > header { grid-area: header; padding-top: 0.9rem }
+h1, h2, h3 { font-family: var(--font-heading) }
 h1 { color: var(--gold); font-size: 1.9rem; text-shadow: 0 2px 6px rgb(0 0 0 / 0.6) }
 
 .stage { grid-area: stage; position: relative }
@@ -48,6 +49,9 @@ h1 { color: var(--gold); font-size: 1.9rem; text-shadow: 0 2px 6px rgb(0 0 0 / 0
   color: var(--ink);
   box-shadow: 0 0 0 1px rgb(0 0 0 / 0.4), 0 12px 30px rgb(0 0 0 / 0.45);
 }
+
+.desk button:not(.primary, .plain) { background: #e9d9b4; color: var(--ink) }
+.desk button:not(.primary, .plain, :disabled):hover { background: #dfca9b }
 
 .desk > footer { display: flex; flex-wrap: wrap; gap: 0.5rem }
 .desk > footer > * { flex: 1; white-space: nowrap }

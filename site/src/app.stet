@@ -2,17 +2,31 @@ import icons { Icon }
 import ./game
 import ./ledger { Ledger }
 import ./pan_canvas { PanCanvas }
+import ./replay
+import ./scales { Scales }
 import ./swirl_form { SwirlForm }
+import ./weighing { Weighing }
 
 view Page() {
   <main class="claim light">
     <header>
       <h1>"Panning for Words"</h1>
     </header>
-    <div class="stage"><PanCanvas pan={game.pan} draft={game.draft} stamp="PAN No. 8"/></div>
+    <div class="stage">
+      <PanCanvas
+        pan={replay.shown_pan}
+        draft={replay.shown_draft}
+        stamp="{replay.owner} PAN · No. 8"
+      />
+    </div>
     <div class="desk">
-      if not game.pan.is_finished() { <SwirlForm/> }
-      <Ledger pan={game.pan}/>
+      <Scales/>
+      if game.pan.is_finished() {
+        <Weighing/>
+      } else {
+        <SwirlForm/>
+        <Ledger pan={game.pan}/>
+      }
       <footer>
         <button disabled={game.pan.swirls.is_empty()} on.click={game.start_over()}>
           <Icon name={icons.rotate_ccw}/>"Start over"

@@ -47,7 +47,8 @@ test "a word that isn't listed, an empty field and a second Enter cost no swirl"
 test "picking a suggestion fills the field, and doesn't swirl" {
   tab = open_pan()
   tab.type("Your word", "strong")
-  expect tab.texts(role(:option)) == ["stronger", "strongly", "strongbox", "strongest"]
+  expect tab.texts(css(".suggestions [role=option]"))
+    == ["stronger", "strongly", "strongbox", "strongest"]
   tab.click(role(:option, "strongly"))
   expect tab.value("Your word") == "strongly" and tab.count(css(".ledger b")) == 0
 }

@@ -6,6 +6,9 @@ pub const nugget_weight = 20
 // Purity is counted in tenths of a percent.
 pub const all_gold = 1000
 
+// What three nuggets fetch when they're pure.
+pub const top_cents = 300_00
+
 pub type Nuggets = Int where 0 <= it <= 3
 
 pub data Assay { nuggets: Nuggets, gravel: Size }

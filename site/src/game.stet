@@ -2,10 +2,15 @@
 import ./deal { Deal }
 import ./lexicon { Lexicon }
 import ./pan { Pan }
+import ./rival { Rival }
 import ./word { Word }
 
 pub var lexicon = Lexicon.built_in()
-pub var pan = Pan(Deal.numbered(8, @lexicon))
+live deal = Deal.numbered(8, @lexicon)
+pub var pan = Pan(@deal)
+
+pub var rival = Rival.pete
+pub live rival_pan = @rival.play(@deal, @lexicon)
 
 // What's in the field, and whether it has just been refused.
 pub var typed = ""
@@ -33,3 +38,5 @@ pub fn start_over() {
   @pan = @pan.after(0)
   set_typed("")
 }
+
+pub fn choose_rival(chosen: Rival) { @rival = chosen }

@@ -5,10 +5,10 @@ import ./lexicon { Lexicon }
 import ./pan { Pan, swirls_allowed }
 import ./word { Word }
 
-pub table Rival | full_name: Str   | nickname: Str | longest_word: Int | habit: Str {
-  pete          | "Greenhorn Pete" | "Pete"        | 5                 | "knows no word over five letters"
-  sal           | "Sourdough Sal"  | "Sal"         | 7                 | "knows no word over seven letters"
-  ida           | "Old Ida"        | "Ida"         | 99                | "knows every word on the list"
+pub table Rival | full_name: Str   | nickname: Str | level: Str | longest_word: Int {
+  pete          | "Greenhorn Pete" | "Pete"        | "easy"     | 5
+  sal           | "Sourdough Sal"  | "Sal"         | "hard"     | 7
+  ida           | "Old Ida"        | "Ida"         | "fierce"   | 99
 }
 
 // Each swirl is the word that washes the most gravel, of those that the rival knows to be safe.

@@ -1,5 +1,7 @@
-// The sentences in which the page tells the player what a swirl does.
+// The sentences in which the page tells the player what a swirl does, and how they did.
+import ./assay { Assay, dollars, percent }
 import ./pan { Washed }
+import ./rival { Rival }
 
 pub fn forecast(washed: Washed) -> Text {
   gravel = washed.gravel.with_noun("gray word", "gray words")
@@ -11,3 +13,25 @@ pub fn forecast(washed: Washed) -> Text {
 }
 
 fn gold_list(washed: Washed) -> Text { washed.gold.map(word => word.text.upper_ascii()).join(", ") }
+
+// The sum that a pan's worth comes from.
+pub fn reckoning(assay: Assay) -> Text {
+  "{assay.nuggets.with_noun("nugget", "nuggets")} × {percent(assay.purity())} pure"
+    + " · {assay.gravel} gray left"
+}
+
+pub fn verdict(yours: Assay, theirs: Assay, rival: Str) -> Text {
+  margin = dollars((yours.cents() - theirs.cents()).abs())
+  match yours.against(theirs) {
+    :won => "Eureka! You beat {rival} by {margin}."
+    :tied => "A dead heat with {rival}."
+    :lost if yours.nuggets == 0 => "Your gold went downriver. {rival} wins."
+    :lost => "{rival} wins by {margin}."
+  }
+}
+
+pub table habit(rival: Rival) -> Str {
+  :pete => "Pete knows no word over five letters."
+  :sal  => "Sal knows no word over seven letters."
+  :ida  => "Ida knows every word, but never plans ahead."
+}

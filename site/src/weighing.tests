@@ -1,0 +1,84 @@
+import test_tabs { BrowserTab, css, role, wait }
+import ./playing { open_pan, pan_label, swirl }
+
+with test_tabs
+
+const middling_game = ["strong", "medial", "whisper", "clay", "noon"]
+const sals_game = ["orients", "audible", "hackers", "placing", "lawsuit"]
+
+fn scales(tab: BrowserTab) -> List<Text> { tab.texts(css(".worth, .scale small")) }
+
+test "the scales follow each swirl, and the rival's words stay hidden until the fifth" {
+  tab = open_pan()
+  expect scales(tab) == [
+    "$69.90", "3 nuggets × 23.3% pure · 197 gray left",
+    "$150.00", "3 nuggets × 50.0% pure · 60 gray left",
+  ]
+
+  swirl(tab, middling_game[..4])
+  expect scales(tab)[..2] == ["$65.00", "2 nuggets × 32.5% pure · 83 gray left"]
+  expect tab.attribute(css(".rival .dust"), "style") == "width: 50%;"
+  expect not tab.has_text(css("main"), "arise")
+
+  swirl(tab, middling_game[4..])
+  expect tab.texts(css("h2")) == ["Pete wins by $85.00."]
+  expect tab.texts(css(".side.player li")) == [
+    "strong −37 gray",
+    "medial −49 gray",
+    "whisper −27 gray",
+    "clay −1 gray −1 gold",
+    "noon −0 gray",
+  ]
+  expect tab.texts(css(".side.rival li"))
+    == ["arise −54 gray", "crone −34 gray", "outer −22 gray", "ailed −14 gray", "tails −13 gray"]
+  expect tab.count(css("#word")) == 0
+}
+
+test "swirling a rival's own words earns exactly their score" {
+  tab = open_pan()
+  swirl(tab, sals_game)
+  expect tab.texts(css("h2")) == ["Eureka! You beat Pete by $54.30."]
+
+  tab.type("Rival", "sal")
+  expect tab.texts(css(".side.rival b")) == tab.texts(css(".side.player b"))
+  expect tab.texts(css("h2, .worth")) == ["$204.30", "$204.30", "A dead heat with Sal."]
+
+  tab.type("Rival", "ida")
+  expect tab.texts(css("h2")) == ["Ida wins by $38.70."]
+}
+
+test "the gold can all be lost" {
+  tab = open_pan()
+  swirl(tab, ["royal", "luck", "agate", "noon", "noon"])
+  expect scales(tab)[..2] == ["$0.00", "0 nuggets × 0.0% pure · 153 gray left"]
+  expect tab.texts(css("h2")) == ["Your gold went downriver. Pete wins."]
+}
+
+test "the replay goes through the rival's swirls, and ends on the pan that was weighed" {
+  tab = open_pan()
+  swirl(tab, middling_game)
+  tab.click("Watch Pete pan")
+  wait(1s)
+  for gravel in [197, 143, 109, 87, 73, 60] {
+    expect pan_label(tab) == "A pan with 3 golden and {gravel} gray words"
+    wait(2800ms)
+  }
+
+  expect tab.is_visible("Watch Pete pan")
+}
+
+test "picking a swirl, stopping or starting over each ends the replay" {
+  tab = open_pan()
+  swirl(tab, middling_game)
+  for (button, left) in [
+    (role(:button, "medial −49 gray"), "3 golden and 111"),
+    (role(:button, "Stop watching"), "2 golden and 83"),
+    (role(:button, "Start over"), "3 golden and 197"),
+  ] {
+    tab.click("Watch Pete pan")
+    wait(2s)
+    tab.click(button)
+    wait(4s)
+    expect pan_label(tab) == "A pan with {left} gray words"
+  }
+}

@@ -1,6 +1,5 @@
 // Where each word lies in the pan. The words are laid in rows like cobbles, in the smallest circle
-// that holds them, and that circle is then enlarged to fill the pan. So as the gravel thins out,
-// what's left gets easier to read.
+// that holds them, and that circle is then scaled to the pan.
 import ./pan { Pan }
 import ./stone { Stone, floor_radius, width_in_ems }
 import ./word { Word }
@@ -8,7 +7,7 @@ import ./word { Word }
 // These are in ems of the gravel's type.
 const row_height = 1.5
 const gap = 0.12
-const smallest_radius = 11.0
+const smallest_radius = 9.5
 const nugget_size = 1.75
 
 // A stretch of one row that's free for gravel. Row 0 lies just below the middle of the pan.
@@ -20,12 +19,16 @@ pub fn arrange(pan: Pan) -> List<Stone> {
   loop {
     nuggets = place_gold(pan, radius)
     if place_gravel(gravel, free_lanes(radius, nuggets)) is some(pebbles) {
-      return (pebbles + nuggets).map(stone => stone.scaled(floor_radius / radius))
+      return (pebbles + nuggets).map(stone => stone.scaled(zoom(radius)))
     }
 
     radius += 0.25
   }
 }
+
+// As the gravel thins out, the type grows, but more slowly than the heap shrinks. So what's left
+// gets easier to read, and the pan is still seen to empty.
+fn zoom(radius: F64) -> F64 { floor_radius / max(radius, 0.6 * radius + 8.5) }
 
 // Each nugget has a third of the pan to itself, and straddles two rows.
 fn place_gold(pan: Pan, radius: F64) -> List<Stone> {

@@ -8,6 +8,7 @@ import ./swirl_form { SwirlForm }
 import ./weighing { Weighing }
 
 view Page() {
+  <title>"Panning for Words, No. {game.number}"</title>
   <main class="claim light">
     <header>
       <h1>"Panning for Words"</h1>
@@ -16,7 +17,7 @@ view Page() {
       <PanCanvas
         pan={replay.shown_pan}
         draft={replay.shown_draft}
-        stamp="{replay.owner} PAN · No. 8"
+        stamp="{replay.owner} PAN · No. {game.number}"
       />
     </div>
     <div class="desk">
@@ -31,6 +32,8 @@ view Page() {
         <button disabled={game.pan.swirls.is_empty()} on.click={game.start_over()}>
           <Icon name={icons.rotate_ccw}/>"Start over"
         </button>
+        <button on.click={game.open_todays_pan()}><Icon name={icons.sun}/>"Today's pan"</button>
+        <button on.click={game.open_new_pan()}><Icon name={icons.shovel}/>"New pan"</button>
       </footer>
     </div>
   </main>

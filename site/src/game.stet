@@ -1,15 +1,27 @@
-// The state of the game, and the moves that change it.
-import ./deal { Deal }
+// The state of the game, and the moves that change it. The address says which pan is in play, and
+// the notebook has its swirls.
+import locale
+import router
+import storage
+import time
+import ./deal { Deal, PanNumber, last_number }
 import ./lexicon { Lexicon }
+import ./notebook { Notebook, pan_of_the_day }
 import ./pan { Pan }
 import ./rival { Rival }
 import ./word { Word }
 
 pub var lexicon = Lexicon.built_in()
-live deal = Deal.numbered(8, @lexicon)
-pub var pan = Pan(@deal)
+live saved = storage.slot("panning-for-words", Notebook {})
 
-pub var rival = Rival.pete
+pub var todays_number = number_for_today()
+pub live number: PanNumber = number_in_address() else @todays_number
+
+live deal = Deal.numbered(@number, @lexicon)
+live swirls = @saved.value.swirls(@number)
+pub live pan = Pan.replayed(@deal, @swirls, @lexicon)
+
+pub live rival = @saved.value.rival
 pub live rival_pan = @rival.play(@deal, @lexicon)
 
 // What's in the field, and whether it has just been refused.
@@ -19,24 +31,52 @@ pub var was_refused = false
 pub live draft = Word(@typed.trim().lower_ascii())
 pub live is_listed = @lexicon.find(@draft.text) is not none
 
+// This also covers a pan that's changed by Back, or by another tab.
+task clear_the_field {
+  restart on @pan
+
+  set_typed("")
+}
+
+fn number_for_today() -> PanNumber {
+  now = Clock.now()
+  pan_of_the_day(locale.local_date(now) else time.date(now))
+}
+
+fn number_in_address() -> PanNumber? { PanNumber.of(try (try router.query("pan")).to_int()) }
+
 pub fn set_typed(text: Str) {
   @typed = text
   @was_refused = false
 }
 
-pub fn swirl() {
+pub fn swirl_draft() {
   if @draft.text.is_empty() { return }
-  @pan.swirl(copy @draft.text, @lexicon) catch _ {
+  var swirled = copy @pan
+  swirled.swirl(@draft.text, @lexicon) catch _ {
     @was_refused = true
     return
   }
 
+  save(swirled)
+}
+
+pub fn start_over() { save(@pan.after(0)) }
+
+fn save(changed: Pan) {
+  (at, texts) = (@number, changed.swirls.map(swirl => swirl.text))
+  @saved.change(notebook => notebook.set_swirls(at, texts))
   set_typed("")
 }
 
-pub fn start_over() {
-  @pan = @pan.after(0)
-  set_typed("")
+pub fn choose_rival(chosen: Rival) { @saved.change(notebook => notebook.rival = chosen) }
+
+pub fn open_todays_pan() {
+  @todays_number = number_for_today()
+  router.push("?pan={@todays_number}")
 }
 
-pub fn choose_rival(chosen: Rival) { @rival = chosen }
+// Any pan may come next, except this one.
+pub fn open_new_pan() {
+  router.push("?pan={1 + (@number + Random.below(last_number - 1)) % last_number}")
+}

@@ -18,6 +18,19 @@ pub fn Pan.new(take deal: Deal) -> Pan {
   Pan { deal, swirls: [] }
 }
 
+// Saved swirls may have been edited by hand, so any that the rules refuse are left out.
+pub fn Pan.replayed(deal: Deal, texts: [Text], lexicon: Lexicon) -> Pan {
+  claim result.deal == deal
+  claim every swirl in result.swirls { lexicon.words.any(word => word.text == swirl.text) }
+
+  var pan = Pan(deal)
+  for text in texts {
+    pan.swirl(text, lexicon) catch _ { continue }
+  }
+
+  pan
+}
+
 pub fn Pan.is_finished(self) -> Bool { @swirls.size == swirls_allowed }
 
 pub fn Pan.swirl(edit self, text: Str, lexicon: Lexicon) {

@@ -2,8 +2,8 @@
 // "agate", were worked out apart from the game.
 import test_tabs { BrowserTab, css, open_tab }
 
-pub fn open_pan() -> BrowserTab {
-  tab = open_tab("/")
+pub fn open_pan(address: Str = "/?pan=8") -> BrowserTab {
+  tab = open_tab(address)
   tab.set_frame_rate(2)
   tab
 }

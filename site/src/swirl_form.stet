@@ -13,7 +13,7 @@ pub view SwirlForm() {
     game.lexicon.completions(game.draft.text, suggestions_shown)
   }
 
-  <form class="swirl-form" on.submit={game.swirl()}>
+  <form class="swirl-form" on.submit={game.swirl_draft()}>
     <ul class="nuggets" aria-label="Your gold">
       for nugget in game.pan.deal.gold key nugget.text { <Nugget nugget={nugget}/> }
     </ul>

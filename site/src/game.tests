@@ -1,0 +1,60 @@
+import test_tabs { BrowserTab, css }
+import ./playing { open_pan, pan_label, swirl }
+
+with test_tabs
+
+fn swirled(tab: BrowserTab) -> List<Text> { tab.texts(css(".ledger b")) }
+
+test "an address with no pan, or an impossible one, opens today's" {
+  tab = open_pan("/")
+  expect tab.title() == "Panning for Words, No. 60"
+  for address in ["/?pan=0", "/?pan=10000", "/?pan=gold"] {
+    tab.visit(address)
+    expect tab.title() == "Panning for Words, No. 60"
+  }
+}
+
+test "a game outlasts a reload, and a visit to another pan" {
+  tab = open_pan()
+  swirl(tab, ["strong"])
+  tab.type("Rival", "sal")
+  tab.reload()
+  expect swirled(tab) == ["strong"] and tab.value("Rival") == "sal"
+
+  tab.type("Your word", "half")
+  tab.click("New pan")
+  expect tab.address() != "/?pan=8" and tab.texts(css(".nuggets b")) != ["royal", "luck", "agate"]
+  expect swirled(tab) == [] and tab.value("Your word") == ""
+
+  tab.back()
+  expect pan_label(tab) == "A pan with 3 golden and 160 gray words"
+  tab.click("Today's pan")
+  expect tab.address() == "/?pan=60" and swirled(tab) == []
+}
+
+test "two tabs share one pan's five swirls" {
+  (first, second) = (open_pan(), open_pan())
+  swirl(first, ["strong", "medial"])
+  swirl(second, ["whisper", "clay"])
+  second.type("Your word", "late")
+  swirl(first, ["noon"])
+  expect second.texts(css(".side.player b")) == ["strong", "medial", "whisper", "clay", "noon"]
+  expect second.count(css("#word")) == 0
+}
+
+test "saved swirls that break the rules are left out" {
+  tab = open_pan()
+  edited = `["abcdefgh","strong","noon","noon","noon","noon","medial"]`
+  tab.store(:local, "panning-for-words", `{"attempts":[{"number":8,"swirls":` + edited + `}]}`)
+  expect pan_label(tab) == "A pan with 3 golden and 160 gray words"
+  tab.store(:local, "panning-for-words", "nonsense")
+  tab.reload()
+  expect pan_label(tab) == "A pan with 3 golden and 197 gray words"
+}
+
+test "the game can be played when nothing can be saved" {
+  tab = open_pan()
+  tab.set_storage_full(true)
+  swirl(tab, ["strong", "medial"])
+  expect swirled(tab) == ["strong", "medial"]
+}

@@ -24,7 +24,7 @@
 
 .entry { display: flex; gap: 0.5rem; margin-bottom: 1.45rem }
 
-.entry :global(input) {
+.entry input {
   flex: 1;
   min-width: 0;
   height: 3rem;
@@ -32,9 +32,9 @@
   font: 700 1.35rem var(--font-words);
 }
 
-.entry :global(input)::placeholder { font-weight: 400 }
+.entry input::placeholder { font-weight: 400 }
 .entry button { height: 3rem; padding-inline: 1.3rem; font-size: 1.1rem }
 
-#forecast { min-height: 2.7em; margin: 0; color: var(--faded-ink); line-height: 1.35 }
-#forecast strong { color: var(--water); font-size: 1.05rem }
+#forecast { min-height: 2.25rem; margin: 0; color: var(--faded-ink); font-size: 0.9rem; line-height: 1.125rem }
+#forecast strong { color: var(--water); font-size: 1rem }
 #forecast.warning, #forecast.warning strong { color: var(--rust) }

@@ -1,10 +1,13 @@
 // The field that a swirl is typed in, with the gold above it and the forecast below.
 import widgets/combobox
 import ./game
+import ./keyboard { Keyboard }
+import ./pan { swirls_allowed }
 import ./word { Word, letters_to_wash }
 import ./wording
 
 const suggestions_shown = 4
+const longest_entry = 24
 
 pub view SwirlForm() {
   live suggestions = if game.draft.text.size < 3 {
@@ -13,33 +16,55 @@ pub view SwirlForm() {
     game.lexicon.completions(game.draft.text, suggestions_shown)
   }
 
+  live list = combobox.choices(@suggestions, on.pick: game.set_typed(value))
+
+  // A phone's own keyboard would cover the pan, so a finger uses the page's instead.
+  var is_touched = Window.matches_media("(pointer: coarse)")
+
+  fn retype(text: Str) {
+    game.set_typed(text)
+    Window.focus("word")
+    @list.start_over()
+  }
+
   <form class="swirl-form" on.submit={game.swirl_draft()}>
     <ul class="nuggets" aria-label="Your gold">
       for nugget in game.pan.deal.gold key nugget.text { <Nugget nugget={nugget}/> }
     </ul>
     <div class="entry">
-      <combobox.Combobox
+      <input
         id="word"
+        role="combobox"
         aria-label="Your word"
         aria-describedby="forecast"
+        aria-autocomplete="list"
+        aria-expanded={@list.is_showing}
+        aria-controls={@list.id}
+        aria-activedescendant={@list.active_id}
         placeholder="Type a word"
-        maxlength="24"
+        inputmode={if @is_touched { "none" } else { "text" }}
+        maxlength={longest_entry}
+        autocomplete="off"
         autocapitalize="none"
-        autocorrect="off"
         spellcheck="false"
         autofocus
-        text={game.typed}
-        options={@suggestions}
-        no_options=""
-        popup_class="suggestions"
-        on.input={game.set_typed(value)}
-        on.pick={game.set_typed(value)}
-      >
+        value={game.typed}
+        on.input={retype(value)}
+        on.keydown={_ = @list.press(event)}
+        on.blur={@list.close()}
+      />
+      <combobox.Listbox list={@list} popup_class="suggestions">
         view row(text) { {text} }
-      </combobox.Combobox>
+      </combobox.Listbox>
       <button class="primary">"Swirl"</button>
     </div>
     <Forecast/>
+    <Keyboard
+      pan={game.pan}
+      draft={game.draft}
+      on.letter={retype("{game.draft.text}{value}".first_bytes(longest_entry))}
+      on.erase={retype(game.draft.text.first_bytes(max(game.draft.text.size - 1, 0)))}
+    />
   </form>
 }
 
@@ -64,7 +89,8 @@ view Forecast() {
 
   <p id="forecast" role="status" class.warning={game.was_refused or not @washed.gold.is_empty()}>
     if game.draft.text.is_empty() {
-      "It washes away every word that shares {letters_to_wash} different letters with it, gold too."
+      <b>"Swirl {game.pan.swirls.size + 1} of {swirls_allowed}. "</b>
+      "Your word washes away all that share {letters_to_wash} or more different letters with it, gold too."
     } else if game.was_refused {
       "“{game.draft.text}” isn't on the word list. No swirl was used."
     } else if game.is_listed {

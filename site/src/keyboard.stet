@@ -1,0 +1,63 @@
+// A keyboard that is also a chart of the pan: each key shows how much gravel and gold has its
+// letter.
+import icons { Icon }
+import ./pan { Pan }
+import ./word { Word, alphabet }
+
+const rows = ["qwertyuiop", "asdfghjkl", "zxcvbnm"]
+
+pub view Keyboard(pan: Pan, draft: Word, on.letter: Char, on.erase) {
+  live gold = pan.gold()
+  live gravel_counts = letter_counts(pan.gravel())
+  live most = max(@gravel_counts.values().max() else 0, 1)
+
+  // Pressing a key leaves the focus in the field, and Tab skips the keys, as it has real ones.
+  <div class="keyboard" role="group" aria-label="Letters" on.mousedown={event.prevent_default()}>
+    for row in rows {
+      <div class="keys">
+        for letter in row.bytes {
+          gravel = @gravel_counts.get(letter) else 0
+          nuggets = @gold.count(nugget => nugget.text.has(letter))
+          <button
+            type="button"
+            class="plain"
+            class.used={draft.text.has(letter)}
+            class.risky={would_lose_gold(draft, letter, @gold)}
+            tabindex="-1"
+            aria-label="{Char(letter)}: {gravel} gray, {nuggets} gold"
+            on.click={on.letter(Char(letter))}
+          >
+            <span class="level" style.height="{100 * gravel / @most}%"></span>
+            <span class="flecks">
+              for _ in 0..nuggets { <i></i> }
+            </span>
+            <b>"{Char(letter)}"</b>
+          </button>
+        }
+        if row == rows[2] {
+          <button
+            type="button"
+            class="plain erase"
+            tabindex="-1"
+            aria-label="Erase"
+            on.click={on.erase()}
+          >
+            <Icon name={icons.delete}/>
+          </button>
+        }
+      </div>
+    }
+    <small>"Fuller keys catch more gravel. Dots are gold, and red would lose it."</small>
+  </div>
+}
+
+// How many of the words have each letter.
+fn letter_counts(words: [Word]) -> Map<u8, Int> {
+  Map.of(alphabet.bytes, letter => (letter, words.count(word => word.text.has(letter))))
+}
+
+// Whether typing this letter next would doom a nugget that's safe so far.
+fn would_lose_gold(draft: Word, letter: u8, gold: [Word]) -> Bool {
+  longer = Word("{draft.text}{Char(letter)}")
+  gold.any(nugget => longer.washes(nugget) and not draft.washes(nugget))
+}

@@ -28,7 +28,10 @@ body { background: none }
   background: none;
 }
 
-.claim > header { grid-area: header; padding-top: 0.9rem }
+.claim > header { grid-area: header; display: flex; align-items: center; padding-top: 0.9rem }
+.claim > header h1 { flex: 1; margin: 0 }
+.claim > header button { color: var(--paper) }
+.claim > header button:hover { background: rgb(255 255 255 / 0.15) }
 h1, h2, h3 { font-family: var(--font-heading) }
 h1 { color: var(--gold); font-size: 1.9rem; text-shadow: 0 2px 6px rgb(0 0 0 / 0.6) }
 
@@ -50,8 +53,8 @@ h1 { color: var(--gold); font-size: 1.9rem; text-shadow: 0 2px 6px rgb(0 0 0 / 0
   box-shadow: 0 0 0 1px rgb(0 0 0 / 0.4), 0 12px 30px rgb(0 0 0 / 0.45);
 }
 
-.desk button:not(.primary, .plain) { background: #e9d9b4; color: var(--ink) }
-.desk button:not(.primary, .plain, :disabled):hover { background: #dfca9b }
+:is(.desk, dialog) button:not(.primary, .plain, .ghost) { background: #e9d9b4; color: var(--ink) }
+:is(.desk, dialog) button:not(.primary, .plain, :disabled):hover { background: #dfca9b }
 
 .desk > footer { display: flex; flex-wrap: wrap; gap: 0.5rem }
 .desk > footer > * { flex: 1; white-space: nowrap }
@@ -85,3 +88,11 @@ h1 { color: var(--gold); font-size: 1.9rem; text-shadow: 0 2px 6px rgb(0 0 0 / 0
 }
 
 .suggestions [aria-selected="true"] { background: var(--ink); color: var(--paper) }
+
+dialog { background: var(--paper); color: var(--ink) }
+dialog.wide { width: min(46rem, 100vw - 1.5rem); max-width: none }
+dialog header { display: flex; justify-content: space-between; align-items: center; gap: 1rem }
+dialog h2 { margin: 0; font-size: 1.5rem }
+
+/* A hint shows in the corner of the pan, where it's clear of the keys. */
+.toasts { --toasts-inset: 0.75rem auto auto 0.75rem }

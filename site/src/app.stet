@@ -1,5 +1,9 @@
+// Panning for Words: the pan on a canvas, and beside it the desk where it's played and weighed.
 import icons { Icon }
+import widgets/toasts
+import widgets/tooltips
 import ./game
+import ./hints { WordList }
 import ./ledger { Ledger }
 import ./pan_canvas { PanCanvas }
 import ./replay
@@ -7,34 +11,66 @@ import ./scales { Scales }
 import ./swirl_form { SwirlForm }
 import ./weighing { Weighing }
 
+type Sheet = words
+
+var open_sheet: Sheet? = none
+
 view Page() {
   <title>"Panning for Words, No. {game.number}"</title>
   <main class="claim light">
-    <header>
-      <h1>"Panning for Words"</h1>
-    </header>
+    <Header/>
     <div class="stage">
       <PanCanvas
         pan={replay.shown_pan}
         draft={replay.shown_draft}
         stamp="{replay.owner} PAN · No. {game.number}"
+        on.pick={hints.offer_hint(value)}
       />
     </div>
-    <div class="desk">
-      <Scales/>
-      if game.pan.is_finished() {
-        <Weighing/>
-      } else {
-        <SwirlForm/>
-        <Ledger pan={game.pan}/>
+    <Desk/>
+    if @open_sheet is some(sheet) {
+      match sheet {
+        :words => <WordList pan={replay.shown_pan} on.close={@open_sheet = none}/>
       }
-      <footer>
-        <button disabled={game.pan.swirls.is_empty()} on.click={game.start_over()}>
-          <Icon name={icons.rotate_ccw}/>"Start over"
-        </button>
-        <button on.click={game.open_todays_pan()}><Icon name={icons.sun}/>"Today's pan"</button>
-        <button on.click={game.open_new_pan()}><Icon name={icons.shovel}/>"New pan"</button>
-      </footer>
-    </div>
+    }
+    <toasts.ToastList/>
+    <tooltips.Tooltips/>
   </main>
+}
+
+view Header() {
+  <header>
+    <h1>"Panning for Words"</h1>
+    <Tool label="List the words" on.press={@open_sheet = :words}><Icon name={icons.list}/></Tool>
+  </header>
+}
+
+view Tool(label: Str, children: view(), on.press) {
+  <button class="ghost icon" aria-label={label} data-tip={label} on.click={on.press()}>
+    children()
+  </button>
+}
+
+view Desk() {
+  fn start_over() {
+    game.start_over()
+    Window.focus("word")
+  }
+
+  <div class="desk">
+    <Scales/>
+    if game.pan.is_finished() {
+      <Weighing/>
+    } else {
+      <SwirlForm key={game.number}/>
+      <Ledger pan={game.pan}/>
+    }
+    <footer>
+      <button disabled={game.pan.swirls.is_empty()} on.click={start_over()}>
+        <Icon name={icons.rotate_ccw}/>"Start over"
+      </button>
+      <button on.click={game.open_todays_pan()}><Icon name={icons.sun}/>"Today's pan"</button>
+      <button on.click={game.open_new_pan()}><Icon name={icons.shovel}/>"New pan"</button>
+    </footer>
+  </div>
 }

@@ -13,10 +13,11 @@ const picture_size = 1000.0
 
 const swirl_ms = 1700.0
 
-pub view PanCanvas(pan: Pan, draft: Word, stamp: Str) {
+pub view PanCanvas(pan: Pan, draft: Word, stamp: Str, on.pick: Word) {
   var size = (0.0, 0.0)
   var stones: List<Stone> = []
   var progress = 1.0
+  var is_over_gravel = false
 
   // The words that a swirl washes keep their color until they've left the pan.
   live highlight = match pan.swirls.last() {
@@ -61,7 +62,24 @@ pub view PanCanvas(pan: Pan, draft: Word, stamp: Str) {
       .observe(canvas)
   }
 
-  <canvas id="pan" role="img" aria-label={describe(pan)} on.mount={watch_size(element)}></canvas>
+  // Nothing can be picked while it's moving.
+  fn gravel_under(event: PointerEvent) -> Word? {
+    if @progress < 1.0 { return none }
+    scale = picture_size / min(event.width, event.height)
+    (x, y) = ((event.x - event.width / 2.0) * scale, (event.y - event.height / 2.0) * scale)
+    @stones.first_where(stone => stone.mineral == :gravel and stone.covers(x, y))?.word
+  }
+
+  <canvas
+    id="pan"
+    role="img"
+    aria-label={describe(pan)}
+    style.cursor={if @is_over_gravel { "help" } else { "default" }}
+    on.mount={watch_size(element)}
+    on.pointermove={@is_over_gravel = gravel_under(event) is not none}
+    on.mousedown={event.prevent_default()}
+    on.click={if gravel_under(event) is some(word) { on.pick(word) }}
+  ></canvas>
 }
 
 fn describe(pan: Pan) -> Text {

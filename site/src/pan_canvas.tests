@@ -56,3 +56,20 @@ test "after three swirls, the canvas has the stones that are left" {
   colors = laid_out(["introduces", "milkshake", "warping"]).map(stone => color_of(tab, box, stone))
   expect colors == List<Text>.filled(27, "gray") + List<Text>.filled(3, "gold")
 }
+
+test "clicking a gray word gives its hint, and clicking gold gives none" {
+  tab = open_pan()
+  wait(3s)
+  box = tab.bounding_box(css("#pan"))
+  for text in ["royal", "zombie"] {
+    stone = laid_out([]).first_where(it => it.word.text == text) else panic("it's in pan 8")
+    (x, y) = on_canvas(box, stone.x, stone.y)
+    tab.point_at(css("#pan"), x, y)
+    tab.pointer_down()
+    tab.pointer_up()
+  }
+
+  expect tab.count(css(".toast")) == 1
+  expect tab.has_text(css(".toast"), "“mob” washes away “zombie”, and spares the gold.")
+  expect tab.is_focused("Your word")
+}

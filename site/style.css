@@ -28,21 +28,22 @@ body { background: none }
   background: none;
 }
 
-.claim > header { grid-area: header; display: flex; align-items: center; padding-top: 0.9rem }
-.claim > header h1 { flex: 1; margin: 0 }
+.claim > header { grid-area: header; display: flex; align-items: center; padding-top: 0.6rem }
+.claim hgroup { flex: 1; display: block }
+.claim hgroup > * { margin: 0; line-height: 1.15 }
+.claim hgroup p { color: #d5eaea; font-size: 0.85rem }
 .claim > header button { color: var(--paper) }
 .claim > header button:hover { background: rgb(255 255 255 / 0.15) }
 h1, h2, h3 { font-family: var(--font-heading) }
-h1 { color: var(--gold); font-size: 1.9rem; text-shadow: 0 2px 6px rgb(0 0 0 / 0.6) }
+h1 { color: var(--gold); font-size: 1.75rem; text-shadow: 0 2px 6px rgb(0 0 0 / 0.6) }
 
 .stage { grid-area: stage; position: relative }
-.stage canvas { position: absolute; inset: 0; width: 100%; height: 100% }
 
 .desk {
   grid-area: desk;
   display: flex;
   flex-direction: column;
-  gap: 0.75rem;
+  gap: 0.7rem;
   max-height: calc(100% - 1rem);
   align-self: start;
   overflow-y: auto;
@@ -90,9 +91,29 @@ h1 { color: var(--gold); font-size: 1.9rem; text-shadow: 0 2px 6px rgb(0 0 0 / 0
 .suggestions [aria-selected="true"] { background: var(--ink); color: var(--paper) }
 
 dialog { background: var(--paper); color: var(--ink) }
+dialog[open] { display: grid; gap: 0.85rem }
+dialog[open] > * { margin: 0 }
 dialog.wide { width: min(46rem, 100vw - 1.5rem); max-width: none }
 dialog header { display: flex; justify-content: space-between; align-items: center; gap: 1rem }
 dialog h2 { margin: 0; font-size: 1.5rem }
 
 /* A hint shows in the corner of the pan, where it's clear of the keys. */
 .toasts { --toasts-inset: 0.75rem auto auto 0.75rem }
+
+/* On a narrow screen the desk goes under the pan, with the field or the verdict first. */
+@media (max-width: 50rem), (max-aspect-ratio: 1 / 1) {
+  .claim {
+    grid-template: "header" auto "stage" auto "desk" auto / minmax(0, 1fr);
+    gap: 0;
+    height: auto;
+    max-width: 46rem;
+    padding: 0 0 0.5rem;
+  }
+
+  .claim > header { padding: 0.3rem 0.25rem 0 0.75rem }
+  .claim h1 { font-size: 1.3rem }
+  .claim hgroup p { font-size: 0.72rem }
+  .stage { height: min(100vw, max(24rem, 100svh - 25rem)) }
+  .desk { max-height: none; margin: 0.2rem 0.4rem 0; padding: 0.7rem }
+  .desk > :is(form, .weighing) { order: -1 }
+}

@@ -3,21 +3,24 @@ import icons { Icon }
 import widgets/toasts
 import widgets/tooltips
 import ./game
+import ./help { Help }
 import ./hints { WordList }
 import ./ledger { Ledger }
 import ./pan_canvas { PanCanvas }
 import ./replay
+import ./river { River }
 import ./scales { Scales }
 import ./swirl_form { SwirlForm }
 import ./weighing { Weighing }
 
-type Sheet = words
+type Sheet = help | words
 
 var open_sheet: Sheet? = none
 
 view Page() {
   <title>"Panning for Words, No. {game.number}"</title>
   <main class="claim light">
+    <River/>
     <Header/>
     <div class="stage">
       <PanCanvas
@@ -30,6 +33,7 @@ view Page() {
     <Desk/>
     if @open_sheet is some(sheet) {
       match sheet {
+        :help => <Help on.close={@open_sheet = none}/>
         :words => <WordList pan={replay.shown_pan} on.close={@open_sheet = none}/>
       }
     }
@@ -40,8 +44,14 @@ view Page() {
 
 view Header() {
   <header>
-    <h1>"Panning for Words"</h1>
+    <hgroup>
+      <h1>"Panning for Words"</h1>
+      <p>"Wash out the gray words. Keep the gold."</p>
+    </hgroup>
     <Tool label="List the words" on.press={@open_sheet = :words}><Icon name={icons.list}/></Tool>
+    <Tool label="How to pan" on.press={@open_sheet = :help}>
+      <Icon name={icons.circle_question_mark}/>
+    </Tool>
   </header>
 }
 

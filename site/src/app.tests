@@ -1,4 +1,4 @@
-import test_tabs { css, role }
+import test_tabs { css, open_blank_tab, role }
 import ./playing { open_pan, pan_label, swirl }
 
 with test_tabs
@@ -51,4 +51,29 @@ test "picking a suggestion fills the field, and doesn't swirl" {
     == ["stronger", "strongly", "strongbox", "strongest"]
   tab.click(role(:option, "strongly"))
   expect tab.value("Your word") == "strongly" and tab.count(css(".ledger b")) == 0
+}
+
+test "the help's examples follow the rule" {
+  tab = open_pan()
+  tab.click("How to pan")
+  expect tab.texts(css("dialog li"))
+    == ["mask shares 3, and goes", "crab shares 2, and stays", "mamma shares 2, and stays"]
+  tab.click("Start panning")
+  expect tab.count(css("dialog")) == 0
+}
+
+test "on a phone, the pan and all the keys fit on one screen" {
+  tab = open_blank_tab()
+  tab.add_touch_screen()
+  tab.resize(390, 800)
+  tab.set_frame_rate(2)
+  tab.visit("/?pan=8")
+  erase = tab.bounding_box("Erase")
+  expect tab.bounding_box(css("#pan")).y >= 0.0 and erase.y + erase.height <= 800.0
+  expect not tab.overflows_horizontally(css("html"))
+  expect tab.attribute("Your word", "inputmode") == "none"
+
+  for letter in ["s", "t", "r", "o", "n", "g"] { tab.tap(css(".keys button", text: letter)) }
+  tab.tap("Swirl")
+  expect pan_label(tab) == "A pan with 3 golden and 160 gray words"
 }

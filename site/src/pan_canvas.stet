@@ -70,16 +70,17 @@ pub view PanCanvas(pan: Pan, draft: Word, stamp: Str, on.pick: Word) {
     @stones.first_where(stone => stone.mineral == :gravel and stone.covers(x, y))?.word
   }
 
-  <canvas
-    id="pan"
-    role="img"
-    aria-label={describe(pan)}
+  // The list of words offers the same hints to someone who has no pointer.
+  <div
+    class="frame"
+    role="presentation"
     style.cursor={if @is_over_gravel { "help" } else { "default" }}
-    on.mount={watch_size(element)}
     on.pointermove={@is_over_gravel = gravel_under(event) is not none}
     on.mousedown={event.prevent_default()}
     on.click={if gravel_under(event) is some(word) { on.pick(word) }}
-  ></canvas>
+  >
+    <canvas id="pan" role="img" aria-label={describe(pan)} on.mount={watch_size(element)}></canvas>
+  </div>
 }
 
 fn describe(pan: Pan) -> Text {

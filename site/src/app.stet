@@ -6,6 +6,7 @@ import ./game
 import ./help { Help }
 import ./hints { WordList }
 import ./ledger { Ledger }
+import ./logbook { Logbook }
 import ./pan_canvas { PanCanvas }
 import ./replay
 import ./river { River }
@@ -13,7 +14,7 @@ import ./scales { Scales }
 import ./swirl_form { SwirlForm }
 import ./weighing { Weighing }
 
-type Sheet = help | words
+type Sheet = help | words | logbook
 
 var open_sheet: Sheet? = none
 
@@ -34,6 +35,7 @@ view Page() {
     if @open_sheet is some(sheet) {
       match sheet {
         :help => <Help on.close={@open_sheet = none}/>
+        :logbook => <Logbook on.close={@open_sheet = none}/>
         :words => <WordList pan={replay.shown_pan} on.close={@open_sheet = none}/>
       }
     }
@@ -49,6 +51,7 @@ view Header() {
       <p>"Wash out the gray words. Keep the gold."</p>
     </hgroup>
     <Tool label="List the words" on.press={@open_sheet = :words}><Icon name={icons.list}/></Tool>
+    <Tool label="Logbook" on.press={@open_sheet = :logbook}><Icon name={icons.book_open}/></Tool>
     <Tool label="How to pan" on.press={@open_sheet = :help}>
       <Icon name={icons.circle_question_mark}/>
     </Tool>

@@ -1,4 +1,5 @@
 // Weighing a pan, and what it's worth.
+import json { Json }
 
 // A golden word weighs as much as this many gray ones.
 pub const nugget_weight = 20
@@ -12,6 +13,7 @@ pub const top_cents = 300_00
 pub type Nuggets = Int where 0 <= it <= 3
 
 pub data Assay { nuggets: Nuggets, gravel: Size }
+pub Assay is Json
 
 // The gold's share of the pan's weight. It's rounded down, so 100% means that no gravel is left.
 pub fn Assay.purity(self) -> Int {

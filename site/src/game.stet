@@ -6,7 +6,7 @@ import storage
 import time
 import ./deal { Deal, PanNumber, last_number }
 import ./lexicon { Lexicon }
-import ./notebook { Notebook, pan_of_the_day }
+import ./notebook { Entry, Notebook, pan_of_the_day }
 import ./pan { Pan }
 import ./rival { Rival }
 import ./word { Word }
@@ -23,6 +23,9 @@ pub live pan = Pan.replayed(@deal, @swirls, @lexicon)
 
 pub live rival = @saved.value.rival
 pub live rival_pan = @rival.play(@deal, @lexicon)
+
+pub live log = @saved.value.log
+pub live first_weighing = @saved.value.entry_for(@number)
 
 // What's in the field, and whether it has just been refused.
 pub var typed = ""
@@ -65,7 +68,12 @@ pub fn start_over() { save(@pan.after(0)) }
 
 fn save(changed: Pan) {
   (at, texts) = (@number, changed.swirls.map(swirl => swirl.text))
-  @saved.change(notebook => notebook.set_swirls(at, texts))
+  entry = Entry { number: at, yours: changed.assay(), rival: @rival, theirs: @rival_pan.assay() }
+  @saved.change(notebook => {
+    notebook.set_swirls(at, texts)
+    if changed.is_finished() { notebook.record(entry) }
+  })
+
   set_typed("")
 }
 

@@ -2,13 +2,16 @@
 // from them.
 import json { Json }
 import time
+import ./assay { Assay }
 import ./deal { PanNumber, last_number }
 import ./rival { Rival }
 
 pub data Attempt { number: PanNumber, swirls: List<Text> }
-pub data Notebook { rival: Rival = :pete, attempts: List<Attempt> = [] }
+pub data Entry { number: PanNumber, yours: Assay, rival: Rival, theirs: Assay }
+pub data Notebook { rival: Rival = :pete, attempts: List<Attempt> = [], log: List<Entry> = [] }
 
 Attempt is Json
+Entry is Json
 pub Notebook is Json
 
 pub fn Notebook.swirls(self, number: PanNumber) -> List<Text> {
@@ -18,6 +21,21 @@ pub fn Notebook.swirls(self, number: PanNumber) -> List<Text> {
 pub fn Notebook.set_swirls(edit self, number: PanNumber, swirls: [Text]) {
   @attempts.retain(attempt => attempt.number != number)
   if not swirls.is_empty() { @attempts.push(Attempt { number, swirls }) }
+}
+
+// Only a pan's first weighing is logged, since after that the player has seen the rival's words.
+pub fn Notebook.record(edit self, entry: Entry) {
+  claim if (old @log).any(logged => logged.number == entry.number) {
+    @log == old @log
+  } else {
+    @log == old @log + [entry]
+  }
+
+  if @entry_for(entry.number) is none { @log.push(entry) }
+}
+
+pub fn Notebook.entry_for(self, number: PanNumber) -> Entry? {
+  @log.first_where(entry => entry.number == number)
 }
 
 // Pan 1 was the first of January 2027.

@@ -1,5 +1,8 @@
 // The end of a game: who won, and both prospectors' swirls.
+import browser
 import icons { Icon }
+import widgets/toasts
+import ./assay { dollars }
 import ./game
 import ./ledger { Haul }
 import ./replay { Side, Step }
@@ -8,6 +11,17 @@ import ./wording
 pub view Weighing() {
   live yours = game.pan.assay()
   live theirs = game.rival_pan.assay()
+
+  action copy_result() {
+    skip if running
+
+    link = "{window.location.origin}{window.location.pathname}?pan={game.number}"
+    if await Clipboard.write("{wording.boast(game.number, @yours, @theirs, game.rival)}\n{link}") {
+      toasts.show("Copied, with a link to this pan.", kind: :success)
+    } else {
+      toasts.show("This browser wouldn't copy it.", kind: :error)
+    }
+  }
 
   <section class="weighing" aria-label="The weighing">
     <h2 tabindex="-1" autofocus class.won={@yours.against(@theirs) == :won}>
@@ -26,7 +40,13 @@ pub view Weighing() {
           <Icon name={icons.play}/>"Watch {game.rival.nickname} pan"
         </button>
       }
+      <button on.click={copy_result()}><Icon name={icons.share_2}/>"Copy result"</button>
     </div>
+    if game.first_weighing is some(first) and first.yours != @yours {
+      <p class="practice">
+        "The logbook keeps your first weighing of this pan, {dollars(first.yours.cents())}."
+      </p>
+    }
   </section>
 }
 

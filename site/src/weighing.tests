@@ -82,3 +82,13 @@ test "picking a swirl, stopping or starting over each ends the replay" {
     expect pan_label(tab) == "A pan with {left} gray words"
   }
 }
+
+test "the copied result has the figures and a link, and none of the words" {
+  tab = open_pan()
+  swirl(tab, middling_game)
+  tab.click("Copy result")
+  lines = (tab.copied() else "").lines().map(line => copy line)
+  expect lines[..3]
+    == ["Panning for Words, No. 8", "🟡🟡⚫ 32.5% pure, $65.00", "Greenhorn Pete made $150.00"]
+  expect lines.size == 4 and lines[3].starts_with("http") and lines[3].ends_with("/?pan=8")
+}

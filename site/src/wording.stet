@@ -1,5 +1,6 @@
 // The sentences in which the page tells the player what a swirl does, and how they did.
 import ./assay { Assay, dollars, percent }
+import ./deal { gold_count }
 import ./pan { Washed }
 import ./rival { Rival }
 
@@ -34,4 +35,14 @@ pub table habit(rival: Rival) -> Str {
   :pete => "Pete knows no word over five letters."
   :sal  => "Sal knows no word over seven letters."
   :ida  => "Ida knows every word, but never plans ahead."
+}
+
+// A result to paste to a friend. It gives none of the words away.
+pub fn boast(number: Int, yours: Assay, theirs: Assay, rival: Rival) -> Text {
+  nuggets = "🟡".repeat(yours.nuggets) + "⚫".repeat(gold_count - yours.nuggets)
+  """
+    Panning for Words, No. {number}
+    {nuggets} {percent(yours.purity())} pure, {dollars(yours.cents())}
+    {rival.full_name} made {dollars(theirs.cents())}
+    """
 }

@@ -1,0 +1,64 @@
+// The pans that the player has weighed, newest first.
+import fields
+import extra/data_table
+import widgets/dialog
+import ./assay { dollars, percent }
+import ./game
+import ./notebook { Entry }
+
+data Row { number: Int, purity: Int, cents: Int, result: Text }
+Row is fields.Fields
+
+fn to_row(entry: Entry) -> Row {
+  outcome = match entry.yours.against(entry.theirs) {
+    :won => "Beat"
+    :tied => "Tied with"
+    :lost => "Lost to"
+  }
+
+  Row {
+    number: entry.number,
+    purity: entry.yours.purity(),
+    cents: entry.yours.cents(),
+    result: "{outcome} {entry.rival.nickname}",
+  }
+}
+
+pub view Logbook(on.close) {
+  live rows = game.log.reversed().map(to_row)
+  live wins = game.log.count(entry => entry.yours.against(entry.theirs) == :won)
+  live columns = [
+    data_table.column("number", "Pan"),
+    data_table.column("purity", "Purity"),
+    data_table.column("cents", "Worth"),
+    data_table.column("result", "Result"),
+  ]
+  live table = data_table.table(@rows, row => "{row.number}", @columns, is_paged: false)
+
+  <dialog.Dialog aria-label="Logbook" on.close={on.close()}>
+    <header>
+      <h2>"Logbook"</h2>
+      <button on.click={on.close()}>"Close"</button>
+    </header>
+    <dl class="stats">
+      <div><dt>"Earned"</dt><dd>{dollars(@rows.sum(row => row.cents))}</dd></div>
+      <div><dt>"Won"</dt><dd>"{@wins} of {@rows.size}"</dd></div>
+    </dl>
+    <data_table.Table
+      table={@table}
+      label="Weighed pans"
+      empty="Nothing yet. A pan is logged the first time that it's weighed."
+      cards={false}
+      style.max-height="50vh"
+    >
+      view cell(row, field) {
+        match field {
+          "number" => <a href="?pan={row.number}" on.click={on.close()}>"No. {row.number}"</a>
+          "purity" => "{percent(row.purity)}"
+          "cents" => "{dollars(row.cents)}"
+          else => "{row.result}"
+        }
+      }
+    </data_table.Table>
+  </dialog.Dialog>
+}

@@ -1,0 +1,43 @@
+import test_tabs { css }
+import ./playing { open_pan, swirl }
+
+with test_tabs
+
+test "a pan is logged when it's first weighed, and a second try doesn't replace that" {
+  set_time_limit(120s)
+  tab = open_pan()
+  swirl(tab, ["strong", "medial", "whisper", "clay"])
+  tab.click("Logbook")
+  expect tab.texts(css("dd")) == ["$0.00", "0 of 0"]
+  tab.click("Close")
+
+  swirl(tab, ["noon"])
+  expect tab.count(css(".practice")) == 0
+  tab.click("Start over")
+  swirl(tab, ["orients", "audible", "hackers", "placing", "lawsuit"])
+  expect tab.texts(css(".practice"))
+    == ["The logbook keeps your first weighing of this pan, $65.00."]
+
+  tab.click("Logbook")
+  expect tab.texts(css("tbody td")) == ["No. 8", "32.5%", "$65.00", "Lost to Pete"]
+}
+
+fn saved_entry(number: Int, nuggets: Int, gravel: Int, rival: Str) -> Text {
+  "\{\"number\":{number},\"yours\":\{\"nuggets\":{nuggets},\"gravel\":{gravel}},"
+    + "\"rival\":\"{rival}\",\"theirs\":\{\"nuggets\":3,\"gravel\":40}}"
+}
+
+test "the logbook adds up its pans, and links to each" {
+  tab = open_pan()
+  entries = [
+    saved_entry(3, 3, 20, "sal"), saved_entry(70, 1, 0, "pete"), saved_entry(5, 3, 40, "ida"),
+  ]
+  tab.store(:local, "panning-for-words", "\{\"log\":[{entries.join(",")}]}")
+  tab.click("Logbook")
+  expect tab.texts(css("dd")) == ["$505.00", "1 of 3"]
+  expect tab.texts(css("tbody td")).join(" ")
+    == "No. 5 60.0% $180.00 Tied with Ida No. 70 100.0% $100.00 Lost to Pete No. 3 75.0% $225.00 Beat Sal"
+
+  tab.click("No. 70")
+  expect tab.title() == "Panning for Words, No. 70" and tab.count(css("dialog")) == 0
+}

@@ -9,6 +9,7 @@ import ./lexicon { Lexicon }
 import ./notebook { Entry, Notebook, pan_of_the_day }
 import ./pan { Pan }
 import ./rival { Rival }
+import ./sound
 import ./word { Word }
 
 pub var lexicon = Lexicon.built_in()
@@ -24,6 +25,7 @@ pub live pan = Pan.replayed(@deal, @swirls, @lexicon)
 pub live rival = @saved.value.rival
 pub live rival_pan = @rival.play(@deal, @lexicon)
 
+pub live is_muted = @saved.value.is_muted
 pub live log = @saved.value.log
 pub live first_weighing = @saved.value.entry_for(@number)
 
@@ -61,7 +63,14 @@ pub fn swirl_draft() {
     return
   }
 
+  if not @is_muted { play_sound(swirled) }
   save(swirled)
+}
+
+fn play_sound(swirled: Pan) {
+  has_lost_gold = swirled.gold().size < @pan.gold().size
+  has_won = swirled.is_finished() and swirled.assay().against(@rival_pan.assay()) == :won
+  sound.play_swirl(has_lost_gold, has_won)
 }
 
 pub fn start_over() { save(@pan.after(0)) }
@@ -78,6 +87,10 @@ fn save(changed: Pan) {
 }
 
 pub fn choose_rival(chosen: Rival) { @saved.change(notebook => notebook.rival = chosen) }
+
+pub fn toggle_sound() {
+  @saved.change(notebook => notebook.is_muted = not notebook.is_muted)
+}
 
 pub fn open_todays_pan() {
   @todays_number = number_for_today()

@@ -58,3 +58,14 @@ test "the game can be played when nothing can be saved" {
   swirl(tab, ["strong", "medial"])
   expect swirled(tab) == ["strong", "medial"]
 }
+
+test "turning the sound off is remembered" {
+  set_time_limit(120s)
+  tab = open_pan()
+  tab.click("Turn sound off")
+  tab.reload()
+  swirl(tab, ["lucky"])
+  tab.click("Turn sound on")
+  swirl(tab, ["royal"])
+  expect swirled(tab) == ["lucky", "royal"]
+}

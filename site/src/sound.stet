@@ -1,0 +1,58 @@
+// The sounds of a swirl, which are made on the spot by Web Audio.
+import browser
+import random
+
+const swirl_seconds = 1.6
+
+// A browser allows sound only after a click or a key press, so this is made for the first swirl.
+var audio: AudioContext? = none
+
+pub fn play_swirl(has_lost_gold: Bool, has_won: Bool) {
+  if @audio is none and window.supports("AudioContext") { @audio = AudioContext() }
+  context = @audio else return
+  slosh(context)
+  if has_lost_gold { ring(context, [330.0, 247.0, 165.0], 0.5) }
+  if has_won { ring(context, [523.25, 659.25, 783.99, 1046.5], 1.3) }
+}
+
+// Water is noise through a filter that rises and falls twice, as the pan goes round.
+fn slosh(context: AudioContext) {
+  now = context.current_time
+  source = AudioBufferSourceNode(context, buffer: noise(context))
+  filter = BiquadFilterNode(context, type: :bandpass)
+  volume = GainNode(context)
+  filter.frequency.set_value_at_time(300, now)
+  volume.gain.set_value_at_time(0, now)
+  for i, (pitch, loudness) in [(1300.0, 0.16), (500.0, 0.07), (1700.0, 0.13), (400.0, 0.0)] {
+    at = now + swirl_seconds * F64(i + 1) / 4.0
+    filter.frequency.exponential_ramp_to_value_at_time(pitch, at)
+    volume.gain.linear_ramp_to_value_at_time(loudness, at)
+  }
+
+  source.connect(filter)
+  filter.connect(volume)
+  volume.connect(context.destination)
+  source.start(now)
+}
+
+fn noise(context: AudioContext) -> AudioBuffer {
+  rate = 16_000
+  var rng = random.new(1)
+  buffer = context.create_buffer(1, 2 * rate, rate)
+  buffer.copy_to_channel(List.filled_by(2 * rate, _ => F32(2.0 * rng.float() - 1.0)), 0)
+  buffer
+}
+
+fn ring(context: AudioContext, pitches: [F64], delay: F64) {
+  for i, pitch in pitches {
+    start = context.current_time + delay + 0.12 * F64(i)
+    tone = OscillatorNode(context, frequency: pitch, type: :triangle)
+    volume = GainNode(context)
+    volume.gain.set_value_at_time(0.14, start)
+    volume.gain.exponential_ramp_to_value_at_time(0.001, start + 0.8)
+    tone.connect(volume)
+    volume.connect(context.destination)
+    tone.start(start)
+    tone.stop(start + 0.8)
+  }
+}

@@ -52,7 +52,10 @@ view Header() {
     </hgroup>
     <Tool label="List the words" on.press={@open_sheet = :words}><Icon name={icons.list}/></Tool>
     <Tool label="Logbook" on.press={@open_sheet = :logbook}><Icon name={icons.book_open}/></Tool>
-    <Tool label={if game.is_muted { "Turn sound on" } else { "Turn sound off" }} on.press={game.toggle_sound()}>
+    <Tool
+      label={if game.is_muted { "Turn sound on" } else { "Turn sound off" }}
+      on.press={game.toggle_sound()}
+    >
       <Icon name={if game.is_muted { icons.volume_x } else { icons.volume_2 }}/>
     </Tool>
     <Tool label="How to pan" on.press={@open_sheet = :help}>

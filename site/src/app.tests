@@ -4,6 +4,7 @@ import ./playing { open_pan, pan_label, swirl }
 with test_tabs
 
 test "each swirl is entered with what it washed away" {
+  set_time_limit(120s)
   tab = open_pan()
   expect pan_label(tab) == "A pan with 3 golden and 197 gray words"
   swirl(tab, ["strong", " LUCKY "])
@@ -18,6 +19,7 @@ test "each swirl is entered with what it washed away" {
 }
 
 test "the forecast says what a word would do before it's swirled" {
+  set_time_limit(120s)
   tab = open_pan()
   for (word, forecast) in [
     ("stro", "Not a listed word yet. So far: 13 gray, 0 gold."),
@@ -35,6 +37,7 @@ test "the forecast says what a word would do before it's swirled" {
 }
 
 test "a word that isn't listed, an empty field and a second Enter cost no swirl" {
+  set_time_limit(120s)
   tab = open_pan()
   tab.click("Swirl")
   swirl(tab, ["abcdefghij"])
@@ -45,6 +48,7 @@ test "a word that isn't listed, an empty field and a second Enter cost no swirl"
 }
 
 test "picking a suggestion fills the field, and doesn't swirl" {
+  set_time_limit(120s)
   tab = open_pan()
   tab.type("Your word", "strong")
   expect tab.texts(css(".suggestions [role=option]"))
@@ -54,6 +58,7 @@ test "picking a suggestion fills the field, and doesn't swirl" {
 }
 
 test "the help's examples follow the rule" {
+  set_time_limit(120s)
   tab = open_pan()
   tab.click("How to pan")
   expect tab.texts(css("dialog li"))
@@ -63,6 +68,7 @@ test "the help's examples follow the rule" {
 }
 
 test "on a phone, the pan and all the keys fit on one screen" {
+  set_time_limit(120s)
   tab = open_blank_tab()
   tab.add_touch_screen()
   tab.resize(390, 800)
@@ -76,4 +82,11 @@ test "on a phone, the pan and all the keys fit on one screen" {
   for letter in ["s", "t", "r", "o", "n", "g"] { tab.tap(css(".keys button", text: letter)) }
   tab.tap("Swirl")
   expect pan_label(tab) == "A pan with 3 golden and 160 gray words"
+}
+
+test "random clicks, keys and reloads break nothing" {
+  set_time_limit(120s)
+  tab = open_pan()
+  swirl(tab, ["strong", "medial", "whisper"])
+  tab.run_random_steps(60)
 }

@@ -6,6 +6,7 @@ with test_tabs
 fn swirled(tab: BrowserTab) -> List<Text> { tab.texts(css(".ledger b")) }
 
 test "an address with no pan, or an impossible one, opens today's" {
+  set_time_limit(120s)
   tab = open_pan("/")
   expect tab.title() == "Panning for Words, No. 60"
   for address in ["/?pan=0", "/?pan=10000", "/?pan=gold"] {
@@ -15,6 +16,7 @@ test "an address with no pan, or an impossible one, opens today's" {
 }
 
 test "a game outlasts a reload, and a visit to another pan" {
+  set_time_limit(120s)
   tab = open_pan()
   swirl(tab, ["strong"])
   tab.type("Rival", "sal")
@@ -33,6 +35,7 @@ test "a game outlasts a reload, and a visit to another pan" {
 }
 
 test "two tabs share one pan's five swirls" {
+  set_time_limit(120s)
   (first, second) = (open_pan(), open_pan())
   swirl(first, ["strong", "medial"])
   swirl(second, ["whisper", "clay"])
@@ -43,6 +46,7 @@ test "two tabs share one pan's five swirls" {
 }
 
 test "saved swirls that break the rules are left out" {
+  set_time_limit(120s)
   tab = open_pan()
   edited = `["abcdefgh","strong","noon","noon","noon","noon","medial"]`
   tab.store(:local, "panning-for-words", `{"attempts":[{"number":8,"swirls":` + edited + `}]}`)
@@ -53,6 +57,7 @@ test "saved swirls that break the rules are left out" {
 }
 
 test "the game can be played when nothing can be saved" {
+  set_time_limit(120s)
   tab = open_pan()
   tab.set_storage_full(true)
   swirl(tab, ["strong", "medial"])

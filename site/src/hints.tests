@@ -4,6 +4,7 @@ import ./playing { open_pan, swirl }
 with test_tabs
 
 test "the list has the words that are left, and a hint does what it says" {
+  set_time_limit(120s)
   tab = open_pan()
   swirl(tab, ["introduces", "milkshake", "warping", "fellowship"])
   tab.click("List the words")
@@ -20,6 +21,7 @@ test "the list has the words that are left, and a hint does what it says" {
 }
 
 test "a hint for one pan isn't typed into the next" {
+  set_time_limit(120s)
   tab = open_pan()
   tab.click("List the words")
   tab.click(role(:button, "army"))

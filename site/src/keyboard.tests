@@ -6,6 +6,7 @@ with test_tabs
 fn key(letter: Str) -> Text { css(".keys button", text: letter) }
 
 test "each key counts the words that are left with its letter" {
+  set_time_limit(120s)
   tab = open_pan()
   swirl(tab, ["strong", "lucky"])
   expect ["e", "a", "z"].map(letter => tab.name_of(key(letter)))
@@ -18,6 +19,7 @@ test "each key counts the words that are left with its letter" {
 }
 
 test "the keys spell a word, and warn of the letters that would cost gold" {
+  set_time_limit(120s)
   tab = open_pan()
   tab.click("Erase")
   for letter in ["s", "t", "r", "o", "x"] { tab.click(key(letter)) }

@@ -28,6 +28,7 @@ fn saved_entry(number: Int, nuggets: Int, gravel: Int, rival: Str) -> Text {
 }
 
 test "the logbook adds up its pans, and links to each" {
+  set_time_limit(120s)
   tab = open_pan()
   entries = [
     saved_entry(3, 3, 20, "sal"), saved_entry(70, 1, 0, "pete"), saved_entry(5, 3, 40, "ida"),

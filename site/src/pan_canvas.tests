@@ -49,6 +49,7 @@ test "the stones that a word would wash turn blue, or red if they're gold" {
 }
 
 test "after three swirls, the canvas has the stones that are left" {
+  set_time_limit(120s)
   tab = open_pan()
   swirl(tab, ["introduces", "milkshake", "warping"])
   wait(3s)
@@ -58,6 +59,7 @@ test "after three swirls, the canvas has the stones that are left" {
 }
 
 test "clicking a gray word gives its hint, and clicking gold gives none" {
+  set_time_limit(120s)
   tab = open_pan()
   wait(3s)
   box = tab.bounding_box(css("#pan"))

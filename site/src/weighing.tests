@@ -9,6 +9,7 @@ const sals_game = ["orients", "audible", "hackers", "placing", "lawsuit"]
 fn scales(tab: BrowserTab) -> List<Text> { tab.texts(css(".worth, .scale small")) }
 
 test "the scales follow each swirl, and the rival's words stay hidden until the fifth" {
+  set_time_limit(120s)
   tab = open_pan()
   expect scales(tab) == [
     "$69.90", "3 nuggets × 23.3% pure · 197 gray left",
@@ -35,6 +36,7 @@ test "the scales follow each swirl, and the rival's words stay hidden until the 
 }
 
 test "swirling a rival's own words earns exactly their score" {
+  set_time_limit(120s)
   tab = open_pan()
   swirl(tab, sals_game)
   expect tab.texts(css("h2")) == ["Eureka! You beat Pete by $54.30."]
@@ -48,6 +50,7 @@ test "swirling a rival's own words earns exactly their score" {
 }
 
 test "the gold can all be lost" {
+  set_time_limit(120s)
   tab = open_pan()
   swirl(tab, ["royal", "luck", "agate", "noon", "noon"])
   expect scales(tab)[..2] == ["$0.00", "0 nuggets × 0.0% pure · 153 gray left"]
@@ -55,6 +58,7 @@ test "the gold can all be lost" {
 }
 
 test "the replay goes through the rival's swirls, and ends on the pan that was weighed" {
+  set_time_limit(120s)
   tab = open_pan()
   swirl(tab, middling_game)
   tab.click("Watch Pete pan")
@@ -68,6 +72,7 @@ test "the replay goes through the rival's swirls, and ends on the pan that was w
 }
 
 test "picking a swirl, stopping or starting over each ends the replay" {
+  set_time_limit(120s)
   tab = open_pan()
   swirl(tab, middling_game)
   for (button, left) in [
@@ -84,6 +89,7 @@ test "picking a swirl, stopping or starting over each ends the replay" {
 }
 
 test "the copied result has the figures and a link, and none of the words" {
+  set_time_limit(120s)
   tab = open_pan()
   swirl(tab, middling_game)
   tab.click("Copy result")

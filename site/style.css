@@ -47,18 +47,29 @@ h1 { color: var(--gold); font-size: 1.75rem; text-shadow: 0 2px 6px rgb(0 0 0 / 
   max-height: calc(100% - 1rem);
   align-self: start;
   overflow-y: auto;
-  padding: 1rem 1.1rem;
+  padding: 1rem 1.1rem 0;
   border-radius: 0.9rem;
   background: linear-gradient(#f9f1de, var(--paper));
   color: var(--ink);
   box-shadow: 0 0 0 1px rgb(0 0 0 / 0.4), 0 12px 30px rgb(0 0 0 / 0.45);
 }
 
-:is(.desk, dialog) button:not(.primary, .plain, .ghost) { background: #e9d9b4; color: var(--ink) }
-:is(.desk, dialog) button:not(.primary, .plain, :disabled):hover { background: #dfca9b }
+:is(.desk, dialog > header) button:not(.primary, .plain) { background: #e9d9b4; color: var(--ink) }
+:is(.desk, dialog > header) button:not(.primary, .plain, :disabled):hover { background: #dfca9b }
 
-.desk > footer { display: flex; flex-wrap: wrap; gap: 0.5rem }
-.desk > footer > * { flex: 1; white-space: nowrap }
+/* In a short window the desk scrolls, and these stay in sight. */
+.desk > footer {
+  position: sticky;
+  bottom: 0;
+  display: flex;
+  flex-wrap: wrap;
+  gap: 0.4rem;
+  margin-top: -0.3rem;
+  padding: 0.3rem 0 0.9rem;
+  background: var(--paper);
+}
+
+.desk > footer > * { flex: 1; gap: 0.3rem; padding-inline: 0.3rem; white-space: nowrap }
 
 /* The suggestions lie in a strip that's kept clear for them, so they never hide the forecast. */
 .suggestions, .suggestions [role="listbox"] {
@@ -90,8 +101,16 @@ h1 { color: var(--gold); font-size: 1.75rem; text-shadow: 0 2px 6px rgb(0 0 0 / 
 
 .suggestions [aria-selected="true"] { background: var(--ink); color: var(--paper) }
 
-dialog { background: var(--paper); color: var(--ink) }
-dialog[open] { display: grid; gap: 0.85rem }
+dialog {
+  --background: var(--paper);
+  --card: var(--paper);
+  --popover: var(--paper);
+  --border: var(--paper-edge);
+  background: var(--paper);
+  color: var(--ink);
+}
+
+dialog[open] { display: grid; grid-template-columns: minmax(0, 1fr); gap: 0.85rem }
 dialog[open] > * { margin: 0 }
 dialog.wide { width: min(46rem, 100vw - 1.5rem); max-width: none }
 dialog header { display: flex; justify-content: space-between; align-items: center; gap: 1rem }
@@ -113,7 +132,13 @@ dialog h2 { margin: 0; font-size: 1.5rem }
   .claim > header { padding: 0.3rem 0.25rem 0 0.75rem }
   .claim h1 { font-size: 1.3rem }
   .claim hgroup p { font-size: 0.72rem }
+  .claim > header button { width: 2.1rem; min-width: 0 }
   .stage { height: min(100vw, max(24rem, 100svh - 25rem)) }
-  .desk { max-height: none; margin: 0.2rem 0.4rem 0; padding: 0.7rem }
+  .desk { max-height: none; margin: 0.2rem 0.4rem 0; padding: 0.7rem 0.7rem 0 }
   .desk > :is(form, .weighing) { order: -1 }
+}
+
+/* A laptop's window is often too short for the desk at its full size. */
+@media (max-height: 46rem) and (min-width: 50rem) {
+  :root { font-size: 87.5% }
 }

@@ -2,7 +2,17 @@ p { margin: 0; color: var(--ink); font-size: 0.95rem }
 .word { font-family: var(--font-words) }
 
 ul { display: flex; gap: 0.5rem; margin: 0; padding: 0; list-style: none }
-li { flex: 1; display: grid; justify-items: center; align-content: start; gap: 0.3rem; margin: 0; font-size: 0.8rem; text-align: center }
+
+li {
+  flex: 1;
+  display: grid;
+  justify-items: center;
+  align-content: start;
+  gap: 0.3rem;
+  margin: 0;
+  font-size: 0.8rem;
+  text-align: center;
+}
 
 li .word {
   padding: 0.15rem 0.8rem;

@@ -26,11 +26,24 @@
 
 .level { position: absolute; inset: auto 0 0; background: #c3c8c8 }
 .flecks { position: absolute; inset: 3px 0 auto; display: flex; justify-content: center; gap: 2px }
-.flecks i { width: 7px; height: 7px; border: 1px solid #8f5a06; border-radius: 50%; background: var(--gold) }
+
+.flecks i {
+  width: 7px;
+  height: 7px;
+  border: 1px solid #8f5a06;
+  border-radius: 50%;
+  background: var(--gold);
+}
 
 .keys .used { background: #1986a6; color: white }
 .used .level { background: #0d5a72 }
-.keys .risky { background: #ffe1d8; box-shadow: 0 0 0 1px var(--rust), 0 2px 0 var(--rust); color: var(--rust) }
+
+.keys .risky {
+  background: #ffe1d8;
+  box-shadow: 0 0 0 1px var(--rust), 0 2px 0 var(--rust);
+  color: var(--rust);
+}
+
 .risky .level { background: #f7bfae }
 
 small { margin-top: 0.15rem; color: var(--faded-ink); font-size: 0.75rem; text-align: center }

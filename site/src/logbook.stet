@@ -35,7 +35,7 @@ pub view Logbook(on.close) {
   ]
   live table = data_table.table(@rows, row => "{row.number}", @columns, is_paged: false)
 
-  <dialog.Dialog aria-label="Logbook" on.close={on.close()}>
+  <dialog.Dialog class="wide" aria-label="Logbook" on.close={on.close()}>
     <header>
       <h2>"Logbook"</h2>
       <button on.click={on.close()}>"Close"</button>
@@ -48,7 +48,6 @@ pub view Logbook(on.close) {
       table={@table}
       label="Weighed pans"
       empty="Nothing yet. A pan is logged the first time that it's weighed."
-      cards={false}
       style.max-height="50vh"
     >
       view cell(row, field) {

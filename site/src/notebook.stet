@@ -8,7 +8,13 @@ import ./rival { Rival }
 
 pub data Attempt { number: PanNumber, swirls: List<Text> }
 pub data Entry { number: PanNumber, yours: Assay, rival: Rival, theirs: Assay }
-pub data Notebook { rival: Rival = :pete, attempts: List<Attempt> = [], log: List<Entry> = [], is_muted: Bool = false }
+
+pub data Notebook {
+  rival: Rival = :pete,
+  attempts: List<Attempt> = [],
+  log: List<Entry> = [],
+  is_muted: Bool = false,
+}
 
 Attempt is Json
 Entry is Json

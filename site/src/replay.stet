@@ -44,6 +44,8 @@ pub fn show(next: Step?) {
 pub action watch_rival() {
   restart if running
 
+  // On a phone, the button that starts this is a screen below the pan.
+  Window.scroll_into_view("pan")
   for swirls in 0..swirls_allowed {
     (@step, @is_aiming) = (Step { side: :rival, swirls }, false)
     await sleep(1900ms)

@@ -12,7 +12,7 @@ pub table Rival | full_name: Str   | nickname: Str | level: Str | longest_word: 
 }
 
 // Each swirl is the word that washes the most gravel, of those that the rival knows to be safe.
-// Nobody plans ahead, so even Ida can be beaten.
+// Nobody plans ahead, which leaves a player room to do better.
 pub fn Rival.play(self, deal: Deal, lexicon: Lexicon) -> Pan {
   claim result.deal == deal and result.swirls.size == 5
   claim every swirl in result.swirls { lexicon.words.any(word => word.text == swirl.text) }

@@ -24,7 +24,11 @@
   cursor: pointer;
 }
 
-.worth { font: 700 1.35rem / 1.1 var(--font-heading); font-variant-numeric: lining-nums tabular-nums }
+.worth {
+  font: 700 1.35rem / 1.1 var(--font-heading);
+  font-variant-numeric: lining-nums tabular-nums;
+}
+
 .scale small { grid-column: 1 / -1; color: var(--faded-ink); font-size: 0.8rem }
 
 .trough {

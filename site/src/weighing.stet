@@ -27,7 +27,7 @@ pub view Weighing() {
     <h2 tabindex="-1" autofocus class.won={@yours.against(@theirs) == :won}>
       {wording.verdict(@yours, @theirs, game.rival.nickname)}
     </h2>
-    <p>"{wording.habit(game.rival)} Pick any swirl to see what it left."</p>
+    <p>"{wording.habit(game.rival)} Pick any swirl to see the pan after it."</p>
     <div class="sides">
       <Swirls side={:player} title="Your swirls"/>
       <Swirls side={:rival} title="{game.rival.nickname}'s swirls"/>

@@ -98,3 +98,13 @@ test "the copied result has the figures and a link, and none of the words" {
     == ["Panning for Words, No. 8", "🟡🟡⚫ 32.5% pure, $65.00", "Greenhorn Pete made $150.00"]
   expect lines.size == 4 and lines[3].starts_with("http") and lines[3].ends_with("/?pan=8")
 }
+
+test "on a phone, watching the rival brings the pan back into sight" {
+  set_time_limit(120s)
+  tab = open_pan()
+  tab.resize(360, 560)
+  swirl(tab, middling_game)
+  tab.click("Watch Pete pan")
+  wait(1s)
+  expect tab.bounding_box(css("#pan")).y > -1.0
+}

@@ -16,11 +16,12 @@ pub action offer_hint(word: Word) {
     return
   }
 
-  // The remedy is only safe for the gold that it was dealt with.
-  if await toasts.show_with_button(hint, "Try it", duration: 6s) and game.number == number {
-    game.set_typed(stone.remedy.text)
-    Window.focus("word")
-  }
+  if not await toasts.show_with_button(hint, "Try it", duration: 6s) { return }
+
+  // While the hint was up, the player may have finished this pan, or gone on to other gold.
+  if game.number != number or game.pan.is_finished() { return }
+  game.set_typed(stone.remedy.text)
+  Window.focus("word")
 }
 
 // The canvas's words as text, for a small screen or a screen reader.

@@ -75,3 +75,18 @@ test "clicking a gray word gives its hint, and clicking gold gives none" {
   expect tab.has_text(css(".toast"), "“mob” washes away “zombie”, and spares the gold.")
   expect tab.is_focused("Your word")
 }
+
+test "a hint that's taken after the weighing doesn't color the pan" {
+  set_time_limit(120s)
+  swirls = ["introduces", "milkshake", "warping", "fellowship", "subatomic"]
+  tab = open_pan()
+  swirl(tab, swirls[..4])
+  tab.click("List the words")
+  tab.click("army")
+  swirl(tab, swirls[4..])
+  tab.click("Try it")
+  wait(3s)
+  box = tab.bounding_box(css("#pan"))
+  expect laid_out(swirls).map(stone => color_of(tab, box, stone))
+    == List<Text>.filled(14, "gray") + List<Text>.filled(3, "gold")
+}

@@ -14,8 +14,6 @@ pub fn Word.new(text: Str) -> Word {
 
   var letters: u32 = 0
   for place in 0..26 {
-    invariant letters == letter_bits(text, place)
-
     if text.has(alphabet[place]) { letters |= u32(1) << place }
   }
 

@@ -79,7 +79,13 @@ pub view PanCanvas(pan: Pan, draft: Word, stamp: Str, on.pick: Word) {
     on.mousedown={event.prevent_default()}
     on.click={if gravel_under(event) is some(word) { on.pick(word) }}
   >
-    <canvas id="pan" role="img" aria-label={describe(pan)} on.mount={watch_size(element)}></canvas>
+    <canvas
+      id="pan"
+      role="img"
+      aria-label={describe(pan)}
+      aria-description={stamp}
+      on.mount={watch_size(element)}
+    ></canvas>
   </div>
 }
 

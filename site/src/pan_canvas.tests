@@ -90,3 +90,16 @@ test "a hint that's taken after the weighing doesn't color the pan" {
   expect laid_out(swirls).map(stone => color_of(tab, box, stone))
     == List<Text>.filled(14, "gray") + List<Text>.filled(3, "gold")
 }
+
+test "a replay colors the stones that the rival's next word will wash" {
+  set_time_limit(120s)
+  tab = open_pan()
+  tab.set_reduced_motion(true)
+  swirl(tab, ["noon", "noon", "noon", "noon", "noon"])
+  tab.click("Watch Pete pan")
+  wait(5200ms)
+  box = tab.bounding_box(css("#pan"))
+  for stone in laid_out(["arise"])[..40] {
+    expect (color_of(tab, box, stone) == "blue") == would_wash("crone", stone.word.text)
+  }
+}

@@ -69,6 +69,9 @@ test "the replay goes through the rival's swirls, and ends on the pan that was w
   }
 
   expect tab.is_visible("Watch Pete pan")
+  expect tab.attribute(css("#pan"), "aria-description") == "PETE'S PAN · No. 8"
+  tab.click(role(:button, "strong −37 gray"))
+  expect tab.attribute(css("#pan"), "aria-description") == "YOUR PAN · No. 8"
 }
 
 test "picking a swirl, stopping or starting over each ends the replay" {

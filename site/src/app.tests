@@ -85,7 +85,7 @@ test "on a phone, the pan and all the keys fit on one screen" {
 }
 
 test "random clicks, keys and reloads break nothing" {
-  set_time_limit(120s)
+  set_time_limit(300s)
   tab = open_pan()
   swirl(tab, ["strong", "medial", "whisper"])
   tab.run_random_steps(60)

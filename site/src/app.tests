@@ -25,6 +25,7 @@ test "the forecast says what a word would do before it's swirled" {
     ("stro", "Not a listed word yet. So far: 13 gray, 0 gold."),
     ("strong", "Washes 37 gray words, and no gold."),
     ("noon", "Washes nothing away."),
+    ("zombie", "Washes 15 gray words, and no gold."),
     ("regulatory", "Washes 113 gray words, but also your gold: ROYAL, AGATE!"),
   ] {
     tab.type("Your word", word)

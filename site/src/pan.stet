@@ -23,6 +23,10 @@ pub fn Pan.replayed(deal: Deal, texts: [Text], lexicon: Lexicon) -> Pan {
   claim result.deal == deal
   claim every swirl in result.swirls { lexicon.words.any(word => word.text == swirl.text) }
 
+  // Its swirls are the first five that are listed, in the order that they were saved.
+  spec listed = texts.filter(text => lexicon.words.any(word => word.text == text))
+  claim result.swirls.map(swirl => swirl.text) == listed[..min(listed.size, 5)]
+
   var pan = Pan(deal)
   for text in texts {
     pan.swirl(text, lexicon) catch _ { continue }
@@ -85,13 +89,50 @@ pub fn Pan.after(self, count: Size) -> Pan {
 pub data Washed { gravel: Size, gold: List<Word> }
 
 pub fn Pan.washed_by(self, swirl: Word) -> Washed {
+  claim result.gravel == @gravel().count(word => swirl.shared_with(word) >= 3)
+  claim result.gold == @gold().filter(word => swirl.shared_with(word) >= 3)
+
   Washed {
     gravel: @gravel().count(word => swirl.washes(word)),
     gold: @gold().filter(word => swirl.washes(word)),
   }
 }
 
+// A forecast never misleads: the swirl then takes that much gravel, and just the nuggets it names.
+pub proof fn forecast_comes_true(before: Pan, swirl: Word, after: Pan) {
+  require after.deal == before.deal, after.swirls == before.swirls + [swirl]
+
+  spec forecast = before.washed_by(swirl)
+  claim after.gravel().size == before.gravel().size - forecast.gravel
+  claim after.gold().size == before.gold().size - forecast.gold.size
+  claim every nugget in before.gold() { after.keeps(nugget) == not forecast.gold.has(nugget) }
+
+  kept_words_go_or_stay(before.deal.gold, before, swirl, after)
+  kept_words_go_or_stay(before.deal.gravel.map(stone => stone.word), before, swirl, after)
+}
+
+proof fn kept_words_go_or_stay(words: [Word], before: Pan, swirl: Word, after: Pan) {
+  require after.swirls == before.swirls + [swirl]
+
+  spec kept = words.filter(word => before.keeps(word))
+  claim words.filter(word => after.keeps(word)).size
+    == kept.size - kept.count(word => swirl.washes(word))
+
+  if words.size > 0 {
+    kept_words_go_or_stay(words[..words.size - 1], before, swirl, after)
+  }
+}
+
 // Each swirl so far, with what it took out.
 pub fn Pan.history(self) -> List<(Word, Washed)> {
-  List.filled_by(@swirls.size, turn => (@swirls[turn], @after(turn).washed_by(@swirls[turn])))
+  claim result.map(line => line.0) == @swirls
+  claim every turn, line in result {
+    line.1.gravel == @after(turn).gravel().size - @after(turn + 1).gravel().size
+      and line.1.gold.size == @after(turn).gold().size - @after(turn + 1).gold().size
+  }
+
+  List.filled_by(@swirls.size, turn => {
+    proof forecast_comes_true(@after(turn), @swirls[turn], @after(turn + 1))
+    (@swirls[turn], @after(turn).washed_by(@swirls[turn]))
+  })
 }

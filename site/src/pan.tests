@@ -31,6 +31,20 @@ test "the history credits each word to the first swirl that washed it" {
     == [("lump", 100, 0), ("dumplings", 60, 0), ("earth", 7, 1), ("spa", 0, 0)]
 }
 
+test "a gray word that's swirled washes itself away, and is counted" {
+  lexicon = Lexicon.built_in()
+  var pan = Pan(Deal.numbered(8, lexicon))
+  expect pan.gravel().has(Word("zombie")) and pan.washed_by(Word("zombie")).gravel == 15
+  pan.swirl("zombie", lexicon)
+  expect pan.history()[0].1.gravel == 15 and pan.gravel().size == 182
+}
+
+test "a saved pan has its first five listed swirls, in order and with their repeats" {
+  saved: List<Text> = ["spa", "plump", "lump", "spa", "", "earth", "golf", "kids"]
+  expect Pan.replayed(simple_deal(), saved, simple_lexicon())
+    == swirled(["spa", "lump", "spa", "earth", "golf"])
+}
+
 test "real pans match the plain rule, and a forecast matches its swirl" {
   lexicon = Lexicon.built_in()
   var rng = random.new(1)

@@ -15,6 +15,20 @@ test "an address with no pan, or an impossible one, opens today's" {
   }
 }
 
+// test/every_deal.stet holds each number to its words, and this holds the page to the same ones.
+test "the page deals the pan that its address names" {
+  set_time_limit(120s)
+  word_list = Lexicon.built_in()
+  tab = open_pan()
+  for pan_number in [1, 101, 4096, 9999] {
+    dealt = Deal.numbered(pan_number, word_list)
+    tab.visit("/?pan={pan_number}")
+    tab.click("List the words")
+    expect tab.texts(css("dialog b")) == [dealt.gold.map(word => word.text).join(", ")]
+    expect tab.texts(css("dialog li")) == dealt.gravel.map(stone => stone.word.text).sorted()
+  }
+}
+
 test "a game outlasts a reload, and a visit to another pan" {
   set_time_limit(120s)
   tab = open_pan()

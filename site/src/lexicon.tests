@@ -1,3 +1,5 @@
+import fnv
+
 test "the list has words of every kind, with their endings" {
   lexicon = Lexicon.built_in()
   for text in [
@@ -18,6 +20,13 @@ test "each word is listed once, and is 3 to 18 plain letters" {
     expect 3 <= word.text.size <= 18 and word.text.bytes.all(letter => letter is 'a'..='z')
     expect i == 0 or words[i - 1].text < word.text
   }
+}
+
+// A word that's removed drops out of saved games, and one that's added can change a rival's score.
+// Only change this hash if you mean that to happen.
+test "the list is the one that was published" {
+  texts = Lexicon.built_in().words.map(word => word.text)
+  expect fnv.hash_64(texts.join(" ")) == 0x1d362a8410dd2b39
 }
 
 test "completions are the shortest words that go on from what's typed" {

@@ -7,6 +7,7 @@ import time
 import ./deal { Deal, PanNumber, last_number }
 import ./lexicon { Lexicon }
 import ./notebook { Entry, Notebook, pan_of_the_day }
+import ./opponent { Opponent }
 import ./pan { Pan }
 import ./rival { Rival }
 import ./sound
@@ -23,7 +24,10 @@ live swirls = @saved.value.swirls(@number)
 pub live pan = Pan.replayed(@deal, @swirls, @lexicon)
 
 pub live rival = @saved.value.rival
-pub live rival_pan = @rival.play(@deal, @lexicon)
+pub live opponent = Opponent(@rival, @deal, @lexicon)
+
+// This is none until the player's pan has been weighed.
+pub live rival_pan = @opponent.shown_to(@pan)
 
 pub live is_muted = @saved.value.is_muted
 pub live log = @saved.value.log
@@ -69,7 +73,7 @@ pub fn swirl_draft() {
 
 fn play_sound(swirled: Pan) {
   has_lost_gold = swirled.gold().size < @pan.gold().size
-  has_won = swirled.is_finished() and swirled.assay().against(@rival_pan.assay()) == :won
+  has_won = swirled.is_finished() and swirled.assay().against(@opponent.assay()) == :won
   sound.play_swirl(has_lost_gold, has_won)
 }
 
@@ -77,7 +81,7 @@ pub fn start_over() { save(@pan.after(0)) }
 
 fn save(changed: Pan) {
   (at, texts) = (@number, changed.swirls.map(swirl => swirl.text))
-  entry = Entry { number: at, yours: changed.assay(), rival: @rival, theirs: @rival_pan.assay() }
+  entry = Entry { number: at, yours: changed.assay(), rival: @rival, theirs: @opponent.assay() }
   @saved.change(notebook => {
     notebook.set_swirls(at, texts)
     if changed.is_finished() { notebook.record(entry) }

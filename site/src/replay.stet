@@ -13,11 +13,11 @@ pub var step: Step? = none
 var is_aiming = false
 
 pub live shown_pan = match @step {
-  some(at) if game.pan.is_finished() => pan_of(at.side).after(at.swirls)
+  some(at) if game.pan.is_finished() and pan_of(at.side) is some(pan) => pan.after(at.swirls)
   else => game.pan
 }
 
-pub live shown_draft = match game.rival_pan.swirls.get(@shown_pan.swirls.size) {
+pub live shown_draft = match game.rival_pan?.swirls.get(@shown_pan.swirls.size) {
   some(next) if @is_aiming => next
   else => game.draft
 }
@@ -28,7 +28,7 @@ pub live owner = if @step?.side == :rival {
   "YOUR"
 }
 
-pub fn pan_of(side: Side) -> Pan {
+pub fn pan_of(side: Side) -> Pan? {
   match side {
     :player => game.pan
     :rival => game.rival_pan

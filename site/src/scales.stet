@@ -7,7 +7,7 @@ import ./wording
 pub view Scales() {
   <section class="scales" aria-label="The scales">
     <Scale assay={game.pan.assay()} is_rival={false}><b>"Your pan"</b></Scale>
-    <Scale assay={game.rival_pan.assay()} is_rival={true}>
+    <Scale assay={game.opponent.assay()} is_rival={true}>
       <select aria-label="Rival" value={game.rival} on.change={game.choose_rival(value)}>
         for rival in Rival.all {
           <option value={rival.name}>"{rival.full_name} ({rival.level})"</option>

@@ -10,7 +10,7 @@ import ./wording
 
 pub view Weighing() {
   live yours = game.pan.assay()
-  live theirs = game.rival_pan.assay()
+  live theirs = game.opponent.assay()
 
   action copy_result() {
     skip if running
@@ -51,10 +51,12 @@ pub view Weighing() {
 }
 
 view Swirls(side: Side, title: Str) {
+  pan = replay.pan_of(side) else return
+
   <div class="side {side.name}">
     <h3>{title}</h3>
     <ol aria-label={title}>
-      for turn, (swirl, washed) in replay.pan_of(side).history() key turn {
+      for turn, (swirl, washed) in pan.history() key turn {
         step = Step { side, swirls: turn + 1 }
         <li>
           <button class="plain" aria-pressed={replay.step == step} on.click={replay.show(step)}>

@@ -4,7 +4,9 @@ import ./playing { open_pan, pan_label, swirl }
 with test_tabs
 
 const middling_game = ["strong", "medial", "whisper", "clay", "noon"]
+const petes_game = ["arise", "crone", "outer", "ailed", "tails"]
 const sals_game = ["orients", "audible", "hackers", "placing", "lawsuit"]
+const idas_game = ["introduces", "milkshake", "warping", "fellowship", "subatomic"]
 
 fn scales(tab: BrowserTab) -> List<Text> { tab.texts(css(".worth, .scale small")) }
 
@@ -33,6 +35,39 @@ test "the scales follow each swirl, and the rival's words stay hidden until the 
   expect tab.texts(css(".side.rival li"))
     == ["arise −54 gray", "crone −34 gray", "outer −22 gray", "ailed −14 gray", "tails −13 gray"]
   expect tab.count(css("#word")) == 0
+}
+
+// Whether the page has this word in its text, or in an attribute that can be shown or read aloud.
+fn mentions(tab: BrowserTab, word: Str) -> Bool {
+  attributes = ["title", "data-tip", "aria-label", "aria-description", "placeholder", "alt"]
+  tab.screen().lower_ascii().contains(word)
+    or tab.count(css(attributes.map(name => "[{name}*='{word}' i]").join(", "))) > 0
+}
+
+test "none of a rival's words is anywhere on the page before the weighing" {
+  set_time_limit(120s)
+  words = [("pete", petes_game), ("sal", sals_game), ("ida", idas_game)]
+  tab = open_pan()
+  expect mentions(tab, "your swirls")  // That's only in an attribute.
+  for turn in 0..5 {
+    for (rival, theirs) in words {
+      tab.type("Rival", rival)
+      expect (turn, theirs.filter(word => mentions(tab, word))) == (turn, [])
+    }
+
+    swirl(tab, [middling_game[turn]])
+  }
+
+  for (rival, theirs) in words {
+    tab.type("Rival", rival)
+    expect tab.texts(css(".side.rival b")).join(" ") == theirs.join(" ")
+    expect theirs.all(word => mentions(tab, word))
+  }
+
+  tab.click("Watch Ida pan")
+  wait(2s)
+  tab.click("Start over")
+  expect not idas_game.any(word => mentions(tab, word))
 }
 
 test "swirling a rival's own words earns exactly their score" {

@@ -12,6 +12,7 @@ const published: List<u64> = [
   0x4cd908a381617306, 0x1546b36da33de7e3, 0xc0919453d75542c9,
   0xfe5d41898640070d, 0xbf4eccdcaea058e8, 0xff78eb83324702ef,
 ]
+
 const pans_per_hash = 1111
 
 fn words_of(number: PanNumber, lexicon: Lexicon, listed: Set<Text>) -> Text {

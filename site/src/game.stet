@@ -6,7 +6,7 @@ import storage
 import time
 import ./deal { Deal, PanNumber, last_number }
 import ./lexicon { Lexicon }
-import ./notebook { Entry, Notebook, pan_of_the_day }
+import ./notebook { Notebook, pan_of_the_day }
 import ./opponent { Opponent }
 import ./pan { Pan }
 import ./rival { Rival }
@@ -80,13 +80,8 @@ fn play_sound(swirled: Pan) {
 pub fn start_over() { save(@pan.after(0)) }
 
 fn save(changed: Pan) {
-  (at, texts) = (@number, changed.swirls.map(swirl => swirl.text))
-  entry = Entry { number: at, yours: changed.assay(), rival: @rival, theirs: @opponent.assay() }
-  @saved.change(notebook => {
-    notebook.set_swirls(at, texts)
-    if changed.is_finished() { notebook.record(entry) }
-  })
-
+  (at, against) = (@number, @opponent)
+  @saved.change(notebook => notebook.save(at, changed, against))
   set_typed("")
 }
 

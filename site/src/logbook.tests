@@ -22,6 +22,26 @@ test "a pan is logged when it's first weighed, and a second try doesn't replace 
   expect tab.texts(css("tbody td")) == ["No. 8", "32.5%", "$65.00", "Lost to Pete"]
 }
 
+test "the logbook names the rival who was chosen at the weighing, with their score" {
+  set_time_limit(120s)
+  tab = open_pan()
+
+  // These earn $204.30, which beats Pete, ties with Sal and loses to Ida.
+  swirls = ["orients", "audible", "hackers", "placing", "lawsuit"]
+  for (rival, result) in [("sal", "Tied with Sal"), ("ida", "Lost to Ida"), ("pete", "Beat Pete")] {
+    tab.store(:local, "panning-for-words", none)
+    swirl(tab, swirls[..4])
+    tab.type("Rival", rival)
+    swirl(tab, swirls[4..])
+
+    // Choosing someone else afterward doesn't rewrite it.
+    tab.type("Rival", if rival == "pete" { "ida" } else { "pete" })
+    tab.click("Logbook")
+    expect tab.texts(css("tbody td")) == ["No. 8", "68.1%", "$204.30", result]
+    tab.click("Close")
+  }
+}
+
 fn saved_entry(number: Int, nuggets: Int, gravel: Int, rival: Str) -> Text {
   "\{\"number\":{number},\"yours\":\{\"nuggets\":{nuggets},\"gravel\":{gravel}},"
     + "\"rival\":\"{rival}\",\"theirs\":\{\"nuggets\":3,\"gravel\":40}}"

@@ -4,6 +4,8 @@ import json { Json }
 import time
 import ./assay { Assay }
 import ./deal { PanNumber, last_number }
+import ./opponent { Opponent }
+import ./pan { Pan }
 import ./rival { Rival }
 
 pub data Attempt { number: PanNumber, swirls: List<Text> }
@@ -24,13 +26,39 @@ pub fn Notebook.swirls(self, number: PanNumber) -> List<Text> {
   @attempts.first_where(attempt => attempt.number == number)?.swirls else []
 }
 
-pub fn Notebook.set_swirls(edit self, number: PanNumber, swirls: [Text]) {
+// Keeps the pan as it is now, and logs it if this is its first weighing.
+pub fn Notebook.save(edit self, number: PanNumber, yours: Pan, opponent: Opponent) {
+  claim @swirls(number) == yours.swirls.map(swirl => swirl.text)
+  claim every other: PanNumber {
+    other == number or @swirls(other) == (old self).swirls(other)
+  }
+
+  claim @rival == old @rival and @is_muted == old @is_muted
+
+  // The log names the rival who was played, with the score that they made.
+  spec is_first_weighing =
+    yours.swirls.size == 5 and not (old @log).any(logged => logged.number == number)
+  claim if is_first_weighing {
+    @log
+      == old @log
+        + [Entry { number, yours: yours.assay(), rival: opponent.rival, theirs: opponent.assay() }]
+  } else {
+    @log == old @log
+  }
+
+  @set_swirls(number, yours.swirls.map(swirl => swirl.text))
+  if yours.is_finished() {
+    @record(Entry { number, yours: yours.assay(), rival: opponent.rival, theirs: opponent.assay() })
+  }
+}
+
+fn Notebook.set_swirls(edit self, number: PanNumber, swirls: [Text]) {
   @attempts.retain(attempt => attempt.number != number)
   if not swirls.is_empty() { @attempts.push(Attempt { number, swirls }) }
 }
 
 // Only a pan's first weighing is logged, since after that the player has seen the rival's words.
-pub fn Notebook.record(edit self, entry: Entry) {
+fn Notebook.record(edit self, entry: Entry) {
   claim if (old @log).any(logged => logged.number == entry.number) {
     @log == old @log
   } else {

@@ -61,6 +61,9 @@ pub fn set_typed(text: Str) {
 
 pub fn swirl_draft() {
   if @draft.text.is_empty() { return }
+
+  // A tab that was frozen hasn't heard of another's swirls, and would save over them.
+  @saved.read_again()
   var swirled = copy @pan
   swirled.swirl(@draft.text, @lexicon) catch _ {
     @was_refused = true

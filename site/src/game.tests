@@ -59,6 +59,17 @@ test "two tabs share one pan's five swirls" {
   expect second.count(css("#word")) == 0
 }
 
+test "a tab that slept through another's swirls doesn't overwrite them" {
+  set_time_limit(120s)
+  tab = open_pan()
+  tab.hide()
+  elsewhere = `{"attempts":[{"number":8,"swirls":["strong","medial"]}]}`
+  tab.store(:local, "panning-for-words", elsewhere, is_heard: false)
+  tab.show()
+  swirl(tab, ["whisper"])
+  expect swirled(tab) == ["strong", "medial", "whisper"]
+}
+
 test "saved swirls that break the rules are left out" {
   set_time_limit(120s)
   tab = open_pan()

@@ -7,4 +7,7 @@ limits site
   // A rival's swirls reach the page only through an Opponent, which hides them until the weighing.
   only site/src/opponent may use site/src/rival.Rival.play
 
+  // Tests hear the page through a port, and no other file may go around it.
+  only site/src/sound may use Media
+
 ui site/

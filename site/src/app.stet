@@ -11,8 +11,14 @@ import ./pan_canvas { PanCanvas }
 import ./replay
 import ./river { River }
 import ./scales { Scales }
+import ./sound { Speaker, WebAudio }
 import ./swirl_form { SwirlForm }
 import ./weighing { Weighing }
+
+with Speaker = WebAudio {}
+
+// No handler can make a sound, except by way of the function that heeds the switch.
+claim never uses Speaker except [game.play_sound]
 
 type Sheet = help | words | logbook
 
@@ -54,7 +60,7 @@ view Header() {
     <Tool label="Logbook" on.press={@open_sheet = :logbook}><Icon name={icons.book_open}/></Tool>
     <Tool
       label={if game.is_muted { "Turn sound on" } else { "Turn sound off" }}
-      on.press={game.toggle_sound()}
+      on.press={game.set_muted(not game.is_muted)}
     >
       <Icon name={if game.is_muted { icons.volume_x } else { icons.volume_2 }}/>
     </Tool>

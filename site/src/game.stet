@@ -10,7 +10,7 @@ import ./notebook { Notebook, pan_of_the_day }
 import ./opponent { Opponent }
 import ./pan { Pan }
 import ./rival { Rival }
-import ./sound
+import ./sound { Speaker }
 import ./word { Word }
 
 pub var lexicon = Lexicon.built_in()
@@ -70,14 +70,17 @@ pub fn swirl_draft() {
     return
   }
 
-  if not @is_muted { play_sound(swirled) }
+  play_sound(swirled, @is_muted)
   save(swirled)
 }
 
-fn play_sound(swirled: Pan) {
+fn play_sound(swirled: Pan, is_off: Bool) {
+  claim if is_off { Speaker.play_swirl never called }
+
+  if is_off { return }
   has_lost_gold = swirled.gold().size < @pan.gold().size
   has_won = swirled.is_finished() and swirled.assay().against(@opponent.assay()) == :won
-  sound.play_swirl(has_lost_gold, has_won)
+  Speaker.play_swirl(has_lost_gold, has_won)
 }
 
 pub fn start_over() { save(@pan.after(0)) }
@@ -90,9 +93,7 @@ fn save(changed: Pan) {
 
 pub fn choose_rival(chosen: Rival) { @saved.change(notebook => notebook.rival = chosen) }
 
-pub fn toggle_sound() {
-  @saved.change(notebook => notebook.is_muted = not notebook.is_muted)
-}
+pub fn set_muted(is_off: Bool) { @saved.change(notebook => notebook.is_muted = is_off) }
 
 pub fn open_todays_pan() {
   @todays_number = number_for_today()

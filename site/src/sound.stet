@@ -7,7 +7,18 @@ const swirl_seconds = 1.6
 // A browser allows sound only after a click or a key press, so this is made for the first swirl.
 var audio: AudioContext? = none
 
-pub fn play_swirl(has_lost_gold: Bool, has_won: Bool) {
+// Every sound goes through this port, so that a test can hear it.
+pub port Speaker {
+  play_swirl(has_lost_gold: Bool, has_won: Bool)
+}
+
+pub data WebAudio {}
+
+pub WebAudio is Speaker {
+  fn play_swirl(self, has_lost_gold: Bool, has_won: Bool) { play(has_lost_gold, has_won) }
+}
+
+fn play(has_lost_gold: Bool, has_won: Bool) {
   if @audio is none and window.supports("AudioContext") { @audio = AudioContext() }
   context = @audio else return
   slosh(context)

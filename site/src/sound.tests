@@ -1,0 +1,58 @@
+import test_tabs
+import ./playing { open_pan, swirl }
+
+type Ear {}
+
+Ear is Speaker {
+  fn play_swirl(self, _has_lost_gold: Bool, _has_won: Bool) {}
+}
+
+with test_tabs, Speaker = Ear {}
+
+// Names each sound so far.
+fn heard() -> List<Text> {
+  Speaker.play_swirl.calls.map(call => match (call.args.has_lost_gold, call.args.has_won) {
+    (false, false) => "water"
+    (true, false) => "lost gold"
+    (false, true) => "won"
+    (true, true) => "lost gold and won"
+  })
+}
+
+test "each swirl sounds once, and tells of lost gold or a win" {
+  set_time_limit(120s)
+  tab = open_pan()
+  swirl(tab, ["abcdefghij", "strong", "lucky", "lucky", "noon", "noon"])
+  expect heard() == ["water", "lost gold", "water", "water", "water"]
+
+  // This pan passes Pete's at its third swirl, but hasn't won until its fifth.
+  tab.click("Start over")
+  swirl(tab, ["introduces", "milkshake", "warping", "noon", "noon"])
+  expect heard()[5..] == ["water", "water", "water", "water", "won"]
+}
+
+test "nothing sounds while the sound is off, even after a reload or in another tab" {
+  set_time_limit(120s)
+  (tab, other) = (open_pan(), open_pan())
+  tab.click("Turn sound off")
+  swirl(tab, ["lucky"])
+  tab.click("Start over")
+  tab.reload()
+  swirl(tab, ["introduces", "milkshake"])
+  swirl(other, ["warping", "fellowship", "subatomic"])
+  expect heard() == []
+
+  tab.click("Start over")
+  tab.click("Turn sound on")
+  swirl(tab, ["strong"])
+  expect heard() == ["water"]
+}
+
+test "turning the sound off doesn't turn it on, if another tab has just done the same" {
+  set_time_limit(120s)
+  tab = open_pan()
+  tab.store(:local, "panning-for-words", `{"is_muted":true}`, is_heard: false)
+  tab.click("Turn sound off")
+  swirl(tab, ["strong"])
+  expect heard() == []
+}

@@ -6,6 +6,7 @@ import ./game
 import ./help { Help }
 import ./hints { WordList }
 import ./ledger { Ledger }
+import ./lettering { Ink, Lettering }
 import ./logbook { Logbook }
 import ./pan_canvas { PanCanvas }
 import ./replay
@@ -15,6 +16,7 @@ import ./sound { Speaker, WebAudio }
 import ./swirl_form { SwirlForm }
 import ./weighing { Weighing }
 
+with Lettering = Ink {}
 with Speaker = WebAudio {}
 
 // No handler can make a sound, except by way of the function that heeds the switch.

@@ -2,6 +2,7 @@
 import browser
 import math { pi, tau }
 import random
+import ./lettering { Lettering }
 import ./stone { floor_radius, rim_radius, typeface }
 
 const lettering_radius = 461.0
@@ -80,10 +81,9 @@ pub fn stamp_rim(pen: CanvasRenderingContext2D, text: Str, is_on_top: Bool) {
   (step, y) = if is_on_top { (0.036, -lettering_radius) } else { (-0.036, lettering_radius) }
   pen.save()
   pen.font = "700 23px {typeface}"
-  pen.fill_style = "#ffe2bd"
   pen.rotate(-step * F64(text.char_count() - 1) / 2.0)
   for letter in text.chars {
-    pen.fill_text("{letter}", 0, y)
+    Lettering.write(pen, "{letter}", "#ffe2bd", y)
     pen.rotate(step)
   }
 

@@ -1,5 +1,6 @@
 // Paints the words as pebbles and nuggets, and shows what the word being typed would do to each.
 import browser
+import ./lettering { Lettering }
 import ./stone { Stone, quirk, typeface }
 import ./word { Word }
 
@@ -81,11 +82,8 @@ fn write_word(pen: CanvasRenderingContext2D, word: Word, draft: Word, plain: Str
     shared_letters.push_char(if is_shared { Char(letter) } else { ' ' })
   }
 
-  pen.fill_style = plain
-  pen.fill_text(plain_letters, 0, 0)
-  if shared_letters.is_blank() { return }
-  pen.fill_style = shared
-  pen.fill_text(shared_letters, 0, 0)
+  Lettering.write(pen, plain_letters, plain, 0.0)
+  if not shared_letters.is_blank() { Lettering.write(pen, shared_letters, shared, 0.0) }
 }
 
 fn paint_glint(pen: CanvasRenderingContext2D, x: F64, y: F64) {

@@ -1,6 +1,7 @@
 // The canvas that shows a pan. It's only painted when something changes.
 import browser
 import ./heap
+import ./lettering { Lettering }
 import ./motion
 import ./paint_pan { paint_pan, paint_whirl, stamp_rim }
 import ./paint_stone { paint_stones }
@@ -25,6 +26,8 @@ pub view PanCanvas(pan: Pan, draft: Word, stamp: Str, on.pick: Word) {
     else => draft
   }
 
+  live swirls_on_rim = pan.swirls.map(swirl => swirl.text.upper_ascii()).join(" · ")
+
   // A swirl that comes before the last has settled carries on from where the stones are.
   task move_stones {
     restart on pan
@@ -44,14 +47,14 @@ pub view PanCanvas(pan: Pan, draft: Word, stamp: Str, on.pick: Word) {
   }
 
   task repaint {
-    restart on @stones, @progress, @size, @highlight, stamp
+    restart on @stones, @progress, @size, @highlight, @swirls_on_rim, stamp
 
     await next_draw()
     pen = cleared_pen(@size.0, @size.1) else return
     (sway_x, sway_y) = motion.sway(@progress)
     pen.translate(sway_x, sway_y)
     paint_pan(pen)
-    stamp_rim(pen, pan.swirls.map(swirl => swirl.text.upper_ascii()).join(" · "), true)
+    stamp_rim(pen, @swirls_on_rim, true)
     stamp_rim(pen, stamp, false)
     if @progress < 1.0 { paint_whirl(pen, @progress) }
     paint_stones(pen, @stones, @highlight)
@@ -105,7 +108,7 @@ fn cleared_pen(width: F64, height: F64) -> CanvasRenderingContext2D? {
 
   pen = try canvas.get_context("2d")
   pen.reset_transform()
-  pen.clear_rect(0, 0, pixels.0, pixels.1)
+  Lettering.wipe(pen, pixels.0, pixels.1)
   scale = min(width, height) * ratio / picture_size
   pen.set_transform(scale, 0, 0, scale, width * ratio / 2.0, height * ratio / 2.0)
   pen.text_align = :center

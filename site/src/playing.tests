@@ -8,6 +8,12 @@ pub fn open_pan(address: Str = "/?pan=8") -> BrowserTab {
   tab
 }
 
+// What the browser keeps for a game of pan 8.
+pub fn saved_game(swirls: [Str], rival: Str = "pete") -> Text {
+  texts = swirls.map(text => "\"{text}\"").join(",")
+  "\{\"rival\":\"{rival}\",\"attempts\":[\{\"number\":8,\"swirls\":[{texts}]}]}"
+}
+
 pub fn swirl(tab: BrowserTab, words: [Str]) {
   for word in words {
     tab.type("Your word", word)

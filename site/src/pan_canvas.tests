@@ -1,8 +1,8 @@
-import test_tabs { BoundingBox, BrowserTab, css, wait }
+import test_tabs { BoundingBox, BrowserTab, css, open_blank_tab, wait }
 import ./deal { Deal }
 import ./helpers { would_wash }
 import ./lexicon { Lexicon }
-import ./playing { open_pan, swirl }
+import ./playing { open_pan, saved_game, swirl }
 
 with test_tabs
 
@@ -56,6 +56,55 @@ test "after three swirls, the canvas has the stones that are left" {
   box = tab.bounding_box(css("#pan"))
   colors = laid_out(["introduces", "milkshake", "warping"]).map(stone => color_of(tab, box, stone))
   expect colors == List<Text>.filled(27, "gray") + List<Text>.filled(3, "gold")
+}
+
+// The colors along the middle of a letter's place, which is 0.6 of the type's size across.
+fn colors_across(tab: BrowserTab, box: BoundingBox, place: Place) -> List<Text> {
+  List.filled_by(9, i => {
+    along = place.offset + place.size * 0.06 * F64(i - 4)
+    (x, y) = on_canvas(box, place.x + along * place.tilt.cos(), place.y + along * place.tilt.sin())
+    color = tab.color_at(css("#pan"), x, y)
+    "#{color.r.hex(2)}{color.g.hex(2)}{color.b.hex(2)}"
+  })
+}
+
+// A letter's middle is `offset` along a tilted line through `x` and `y`.
+data Place { x: F64, y: F64, tilt: F64, size: F64, offset: F64 = 0.0 }
+
+// lettering.tests reads what the page asks to have written, and this sees that it's really inked.
+test "each letter is inked in its place, on its stone and round the rim" {
+  set_time_limit(300s)
+  swirls = ["introduces", "milkshake", "warping", "fellowship"]
+  tab = open_blank_tab()
+  tab.set_reduced_motion(true)
+  tab.resize(1280, 800, pixel_ratio: 3.0)
+  tab.store(:local, "panning-for-words", saved_game(swirls))
+  tab.visit("/?pan=8")
+  tab.paste("Your word", "army")
+  box = tab.bounding_box(css("#pan"))
+  stones = laid_out(swirls)
+  for (text, plain, shared) in [
+    ("royal", "#ffc9b8", "#ffffff"),
+    ("agate", "#4a2a00", "#c21d00"),
+    ("army", "#a5dcf2", "#ffffff"),
+    ("herb", "#1d2224", "#00569c"),
+  ] {
+    stone = stones.first_where(it => it.word.text == text) else panic("it's left in pan 8")
+    for i, letter in text.bytes {
+      offset = 0.6 * stone.size * (F64(i) - F64(text.size - 1) / 2.0)
+      place = Place { x: stone.x, y: stone.y, tilt: stone.tilt, size: stone.size, offset }
+      inks = colors_across(tab, box, place)
+      is_shared = "army".has(letter)
+      expect (text, i, inks.has(plain), inks.has(shared)) == (text, i, not is_shared, is_shared)
+    }
+  }
+
+  // The stamp is "YOUR PAN · No. 8", and its 16 places are centered under the pan.
+  for i, letter in "YOUR PAN ".bytes {
+    tilt = 0.036 * (7.5 - F64(i))
+    place = Place { x: -461.0 * tilt.sin(), y: 461.0 * tilt.cos(), tilt, size: 23.0 }
+    expect (i, colors_across(tab, box, place).has("#ffe2bd")) == (i, letter != ' ')
+  }
 }
 
 test "clicking a gray word gives its hint, and clicking gold gives none" {

@@ -1,4 +1,4 @@
-import test_tabs { BrowserTab, css }
+import test_tabs { BrowserTab, css, open_blank_tab, wait }
 import ./playing { open_pan, pan_label, swirl }
 
 with test_tabs
@@ -13,6 +13,29 @@ test "an address with no pan, or an impossible one, opens today's" {
     tab.visit(address)
     expect tab.title() == "Panning for Words, No. 60"
   }
+}
+
+// The tests' clock starts at 09:00 UTC on the day of pan 60. In both of these zones that's an hour
+// before midnight: in Honolulu on the day before, and in Kiritimati on the same day.
+test "today's pan follows the player's own date, in a tab that's left open past midnight" {
+  set_time_limit(120s)
+  (zone, today) = each(("Pacific/Honolulu", 59), ("Pacific/Kiritimati", 60))
+  tab = open_blank_tab()
+  tab.set_time_zone(zone)
+  tab.visit("/")
+  tab.set_frame_rate(2)
+  expect tab.title() == "Panning for Words, No. {today}"
+  swirl(tab, ["strong"])
+
+  // Midnight doesn't take away the game that's being played.
+  tab.hide()
+  wait(61m)
+  tab.show()
+  expect tab.title() == "Panning for Words, No. {today}" and swirled(tab) == ["strong"]
+
+  tab.click("Today's pan")
+  expect tab.address() == "/?pan={today + 1}" and swirled(tab) == []
+  expect tab.title() == "Panning for Words, No. {today + 1}"
 }
 
 // test/every_deal.stet holds each number to its words, and this holds the page to the same ones.

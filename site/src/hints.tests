@@ -1,4 +1,7 @@
-import test_tabs { css, role }
+import test_tabs { BrowserTab, css, role, wait }
+import ./deal { Deal }
+import ./helpers { would_wash }
+import ./lexicon { Lexicon }
 import ./playing { open_pan, swirl }
 
 with test_tabs
@@ -18,6 +21,37 @@ test "the list has the words that are left, and a hint does what it says" {
   expect tab.texts(css("dialog b")) == ["royal, luck, agate"]
   left = tab.texts(css("dialog li"))
   expect left.has("geek") and not left.has("army")
+}
+
+// Expects the open list to have just the words that those swirls leave in pan 8.
+fn expect_listed(tab: BrowserTab, gold: Str, swirls: [Str]) {
+  gravel = Deal.numbered(8, Lexicon.built_in()).gravel.map(stone => stone.word.text)
+  expect tab.texts(css("dialog b")) == [gold]
+  expect tab.texts(css("dialog li"))
+    == gravel.filter(word => not swirls.any(text => would_wash(text, word))).sorted()
+}
+
+test "during a replay, the list has the words of the pan that's shown" {
+  set_time_limit(120s)
+  tab = open_pan()
+  swirl(tab, ["strong", "medial", "whisper", "clay", "noon"])
+  tab.click(role(:button, "medial −49 gray"))
+  tab.click("List the words")
+  expect_listed(tab, "royal, luck, agate", ["strong", "medial"])
+  tab.click("Close")
+
+  // It keeps up with the rival while it's open.
+  tab.click("Watch Pete pan")
+  wait(3500ms)
+  tab.click("List the words")
+  expect_listed(tab, "royal, luck, agate", ["arise"])
+  wait(2800ms)
+  expect_listed(tab, "royal, luck, agate", ["arise", "crone"])
+  tab.click("Close")
+
+  tab.click("Stop watching")
+  tab.click("List the words")
+  expect_listed(tab, "luck, agate", ["strong", "medial", "whisper", "clay", "noon"])
 }
 
 test "a hint for one pan isn't typed into the next" {

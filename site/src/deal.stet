@@ -15,6 +15,14 @@ const gold_words: Str = embed "words/gold.txt"
 pub const last_number = 9999
 pub type PanNumber = Int where 1 <= it <= last_number
 
+// Each roll gives a different one of the other pans.
+pub fn another_number(number: PanNumber, roll: Int) -> PanNumber {
+  require 0 <= roll < last_number - 1
+  claim result != number
+
+  1 + (number + roll) % last_number
+}
+
 // A gray word is dealt with its remedy, which is a swirl that removes it and spares all the gold.
 pub data Gravel { word: Word, remedy: Word }
 
@@ -63,6 +71,8 @@ pub fn safe_words(gold: [Word], lexicon: Lexicon) -> List<Word> {
   claim every word in result {
     lexicon.words.has(word) and every nugget in gold { not word.washes(nugget) }
   }
+
+  claim every word in lexicon.words { result.has(word) or gold.any(nugget => word.washes(nugget)) }
 
   lexicon.words.filter(word => not gold.any(nugget => word.washes(nugget)))
 }

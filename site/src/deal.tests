@@ -24,6 +24,13 @@ test "a number always deals the same pan, and the next number another" {
   expect Deal.numbered(8, lexicon).gold != Deal.numbered(9, lexicon).gold
 }
 
+test another_number {
+  8, 0       => 9
+  8, 9997    => 7
+  9999, 0    => 1
+  9999, 9997 => 9998
+}
+
 test "a word that can't be washed without the gold is passed over" {
   gold = [Word("heart"), Word("coin"), Word("ruby")]
   stuck = [Word("earth"), Word("icon"), Word("noon"), Word("ruby")]

@@ -4,7 +4,7 @@ import locale
 import router
 import storage
 import time
-import ./deal { Deal, PanNumber, last_number }
+import ./deal { Deal, PanNumber, another_number, last_number }
 import ./lexicon { Lexicon }
 import ./notebook { Notebook, pan_of_the_day }
 import ./opponent { Opponent }
@@ -102,5 +102,5 @@ pub fn open_todays_pan() {
 
 // Any pan may come next, except this one.
 pub fn open_new_pan() {
-  router.push("?pan={1 + (@number + Random.below(last_number - 1)) % last_number}")
+  router.push("?pan={another_number(@number, Random.below(last_number - 1))}")
 }

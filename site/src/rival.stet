@@ -17,6 +17,13 @@ pub fn Rival.play(self, deal: Deal, lexicon: Lexicon) -> Pan {
   claim result.deal == deal and result.swirls.size == 5
   claim every swirl in result.swirls { lexicon.words.any(word => word.text == swirl.text) }
   claim every nugget in deal.gold { result.keeps(nugget) }
+  claim every swirl in result.swirls {
+    match self {
+      :pete => swirl.text.size <= 5
+      :sal => swirl.text.size <= 7
+      :ida => true
+    }
+  }
 
   known = safe_words(deal.gold, lexicon).filter(word => word.text.size <= @longest_word)
   var pan = Pan(deal)

@@ -5,6 +5,9 @@ pub const letters_to_wash = 3
 
 pub const alphabet = "abcdefghijklmnopqrstuvwxyz"
 
+// The claims below count letters from the alphabet, so it has to have each of them once.
+claim alphabet.size == 26 and every place in 0..26 { alphabet[place] == 'a' + place }
+
 // The rival compares millions of pairs of words, so a word also keeps its letters as bits.
 pub type Word { pub readonly text: Text, letters: u32 }
   claim @letters == letter_bits(@text, 26)

@@ -1,4 +1,8 @@
+import random
 import test_tabs { css, open_blank_tab, role }
+import ./deal { Deal }
+import ./helpers { would_wash }
+import ./lexicon { Lexicon }
 import ./playing { open_pan, pan_label, swirl }
 
 with test_tabs
@@ -35,6 +39,47 @@ test "the forecast says what a word would do before it's swirled" {
   expect tab.texts(css(".nuggets small")) == ["shares 5", "shares 2", "shares 4"]
   expect tab.texts(css(".doomed b")) == ["royal", "agate"]
   expect tab.texts(css(".shared")).join("") == "royalluagate"
+}
+
+// The other tests' figures are all for pan 8. This works them out plainly, for words that nobody
+// chose: some from the list, and some from the pan itself.
+test "on other pans, the forecast, the ledger and the scales all follow the plain rule" {
+  set_time_limit(120s)
+  number = each(101, 2718, 9999)
+  lexicon = Lexicon.built_in()
+  deal = Deal.numbered(number, lexicon)
+  var gold = deal.gold.map(word => word.text), gray = deal.gravel.map(stone => stone.word.text)
+  var rng = random.new(number), lines = List<Text>()
+  tab = open_pan("/?pan={number}")
+  for turn in 0..5 {
+    choices = if turn % 2 == 0 { lexicon.words.map(word => word.text) } else { gold + gray }
+    word = rng.choice(choices) else panic("no swirl empties the pan")
+    lost = gold.filter(it => would_wash(word, it))
+    washed = gray.count(it => would_wash(word, it))
+    gold.retain(it => not would_wash(word, it))
+    gray.retain(it => not would_wash(word, it))
+
+    tab.paste("Your word", word)
+    expect tab.texts(css("#forecast")) == [forecast_of(washed, lost)]
+    expect tab.texts(css(".doomed b")) == lost
+
+    tab.click("Swirl")
+    lines.push("{word} −{washed} gray" + if lost.is_empty() { "" } else { " −{lost.size} gold" })
+    expect tab.texts(css(".ledger li:not(.unused), .side.player li")) == lines
+    expect pan_label(tab) == "A pan with {gold.size} golden and {gray.size} gray words"
+    tenths = if gold.is_empty() { 0 } else { 20_000 * gold.size / (20 * gold.size + gray.size) }
+    dimes = gold.size * tenths
+    expect tab.texts(css(".worth"))[0] == "${dimes / 10}.{dimes % 10}0"
+  }
+}
+
+fn forecast_of(washed: Int, lost: [Text]) -> Text {
+  gray = if washed == 1 { "1 gray word" } else { "{washed} gray words" }
+  if not lost.is_empty() {
+    return "Washes {gray}, but also your gold: {lost.join(", ").upper_ascii()}!"
+  }
+
+  if washed == 0 { "Washes nothing away." } else { "Washes {gray}, and no gold." }
 }
 
 test "a word that isn't listed, an empty field and a second Enter cost no swirl" {

@@ -3,10 +3,10 @@ import browser
 
 pub port Lettering {
   // Clears the canvas for a new picture.
-  wipe(pen: CanvasRenderingContext2D, width: Int, height: Int)
+  wipe(pen: CanvasRenderingContext2D, width: Int, height: Int) keeps
 
   // Writes in the pen's font, `y` below its origin.
-  write(pen: CanvasRenderingContext2D, text: Str, color: Str, y: F64)
+  write(pen: CanvasRenderingContext2D, text: Str, color: Str, y: F64) keeps
 }
 
 pub data Ink {}

@@ -9,7 +9,7 @@ var audio: AudioContext? = none
 
 // Every sound goes through this port, so that a test can hear it.
 pub port Speaker {
-  play_swirl(has_lost_gold: Bool, has_won: Bool)
+  play_swirl(has_lost_gold: Bool, has_won: Bool) keeps
 }
 
 pub data WebAudio {}

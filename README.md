@@ -7,7 +7,7 @@ different letters with it, gold included. Then your pan is weighed against a riv
 It's written in Stet, whose pages are experimental. It has only been tried in Chromium.
 
     stet run --watch    # serves it at http://127.0.0.1:8080, and needs Node 22.15 or later
-    stet test           # the page tests need Chromium
+    stet test --scripts # the page tests need Chromium
     stet release        # writes the site to site/dist
 
 ## Playing
@@ -43,23 +43,49 @@ These are proved, by `stet prove`:
 - A pan that's dealt has three golden words and 197 gray ones. For each gray one there's a listed
   word that washes it away and spares all three.
 - A swirl is accepted exactly when it's listed and fewer than five have been made. One that's
-  refused changes nothing.
+  refused changes nothing. A saved game comes back as its first five listed swirls, in their order.
+- A forecast comes true: the swirl takes that many gray words, and just the nuggets that it names.
+  The ledger has each swirl in order, with how much gravel and gold the pan lost by it.
 - A rival's finished pan is the deal that they were given, after five listed swirls, with all its
-  gold. A pan's weighing counts just the words that are left in it.
-- Purity follows the sum above, and is 100% only when there's gold and no gravel. More gold or less
-  gravel never pays less, and the pan that pays more wins.
-- Logging a weighing never changes an earlier one, or adds a second for the same pan.
+  gold. Pete's words have at most five letters, and Sal's seven.
+- A rival's swirls are given out exactly when the player's pan is the same deal and has had five
+  swirls, and they earn just the score that was announced. The compiler stops the rest of the page
+  from reading a rival's pan, or having a rival play, in any other way.
+- A pan's weighing counts just the words that are left in it. Purity follows the sum above, and is
+  100% only when there's gold and no gravel. More gold or less gravel never pays less, and the pan
+  that pays more wins.
+- Saving a pan keeps its swirls, and leaves every other pan's alone. Its first weighing is logged
+  with both scores and the rival who was played. A save changes the logbook in no other way.
+- The number that's picked for "New pan" is never the one that it started from.
+- Only one function asks for a sound, and it asks for none when it's told that the sound is off.
+  This rests on Stet's experimental model of a page.
+
+The proofs stop at those functions. They don't say that the page hands them the right pan, rival or
+switch, or shows their answers. Nor do they say that dealing, or a rival's play, always succeeds:
+each panics if the word lists leave it no choice.
 
 These are only tested:
 
 - That the page shows what those rules work out. Page tests read back the scores, the forecast, the
-  keys, the hints, the logbook and the colors of the stones. They check that the rival's swirls stay
-  hidden until the end, and that playing them yourself earns exactly the rival's score. No test
-  reads the lettering on the canvas, or listens to the sound.
-- That every number deals a pan of 200 different words, which every rival can play.
-  `stet run --release slow/every_pan.stet` tries all 9,999, in about a minute.
+  ledger, the keys, the hints, the logbook, and the list of words during a replay. Most use pan 8,
+  and one plays three other pans against a plain version of the rule.
+- The canvas. Tests read every word that it writes, which letters are highlighted, and both lines on
+  the rim, through a replay too. In pixels, they check the stones' colors, and that four stones and
+  the rim have ink where their letters belong. No test checks a letter's shape.
+- That no word of any rival is in the page's text, tooltips or labels before the weighing, and that
+  playing Sal's words yourself earns exactly Sal's score.
+- That a number always deals the same pan, of 200 different listed words. test/every_deal.stet holds
+  all 9,999 to what was published, and a test does the same for the word list.
+- That every rival can play every pan. `stet run --release slow/every_pan.stet` tries them all, in
+  about a minute, and isn't part of `stet test`.
+- That today's pan follows the player's own date. Past midnight, an open game stays until "Today's
+  pan" is pressed.
+- Which sound each swirl asks for, and that none is asked for while the sound is off. No test
+  listens to the sound itself.
+- That tabs share a pan's swirls, even if one was frozen while another played. Two that save within
+  a few milliseconds can still lose a swirl, since the browser has no lock.
 - The exact sum in dollars, the rivals' choice of words, the word endings, the layout of the stones,
-  their motion, and saving.
+  their motion, and the browser's storage.
 
 ## The code
 
@@ -67,15 +93,15 @@ All of it is in site/src.
 
 | Part | Files |
 |-|-|
-| The rules, with their claims | word, lexicon, deal, pan, assay, rival, notebook |
+| The rules, with their claims | word, lexicon, deal, pan, assay, rival, opponent, notebook |
 | The word lists | words/, with inflection for their endings |
 | Where the stones lie, and how they move | stone, heap, motion |
 | The state | game, replay |
-| The canvases | pan_canvas, paint_pan, paint_stone, river |
+| The canvases | pan_canvas, paint_pan, paint_stone, lettering, river |
 | The rest of the page | app, scales, swirl_form, keyboard, ledger, weighing, hints, logbook, help, wording, sound |
 
 A change to the word lists can change what a number deals, and so the meaning of saved games and
-shared links. The tests' figures are for pan 8.
+shared links. `stet test --scripts` fails if it does.
 
 The page uses Stet's look, icons, dialog, toasts, tooltips, combobox and data table. The lists of
 five swirls don't use the data table, since they're steps in a fixed order, with nothing to sort.

@@ -38,6 +38,33 @@ test "today's pan follows the player's own date, in a tab that's left open past 
   expect tab.title() == "Panning for Words, No. {today + 1}"
 }
 
+// It's an hour before midnight, on the day of pan 59.
+fn open_late(address: Str) -> BrowserTab {
+  tab = open_blank_tab()
+  tab.set_time_zone("Pacific/Honolulu")
+  tab.visit(address)
+  tab.set_frame_rate(2)
+  tab
+}
+
+fn pass_midnight(tab: BrowserTab) {
+  tab.hide()
+  wait(61m)
+  tab.show()
+}
+
+test "yesterday's unfinished game is still there after Back, or a reload" {
+  set_time_limit(120s)
+  tab = open_late("/")
+  swirl(tab, ["strong"])
+  pass_midnight(tab)
+  tab.click("Today's pan")
+  tab.back()
+  expect swirled(tab) == ["strong"]
+  tab.reload()
+  expect swirled(tab) == ["strong"]
+}
+
 // test/every_deal.stet holds each number to its words, and this holds the page to the same ones.
 test "the page deals the pan that its address names" {
   set_time_limit(120s)

@@ -65,6 +65,52 @@ test "yesterday's unfinished game is still there after Back, or a reload" {
   expect swirled(tab) == ["strong"]
 }
 
+test "each address in a tab's history keeps its unfinished game, whenever midnight comes" {
+  set_time_limit(300s)
+  steps = ["reload", "New pan", "back", "Today's pan", "reload", "back", "reload", "forward"]
+  midnight = each(0, 2, 3, 5)
+  tab = open_late("/")
+  var history = List<(Text, List<Text>)>(), place = 0
+  for i, step in steps {
+    if place == history.size {
+      if swirled(tab).is_empty() { swirl(tab, ["noon"]) }
+      history.push((tab.title(), swirled(tab)))
+    }
+
+    if i == midnight { pass_midnight(tab) }
+    match step {
+      "reload" => tab.reload()
+      "back" => {
+        tab.back()
+        place -= 1
+      }
+      "forward" => {
+        tab.forward()
+        place += 1
+      }
+      else => {
+        tab.click(step)
+        place += 1
+        history.truncate(place)
+        continue
+      }
+    }
+
+    expect (i, (tab.title(), swirled(tab))) == (i, history[place])
+  }
+}
+
+test "after midnight a new tab opens the new pan, and so does one that has no game to finish" {
+  set_time_limit(300s)
+  (swirls_made, reloaded) = each((0, 60), (4, 59), (5, 60))
+  tab = open_late("/")
+  for _ in 0..swirls_made { swirl(tab, ["noon"]) }
+  pass_midnight(tab)
+  expect open_late("/").title() == "Panning for Words, No. 60"
+  tab.reload()
+  expect tab.title() == "Panning for Words, No. {reloaded}"
+}
+
 // test/every_deal.stet holds each number to its words, and this holds the page to the same ones.
 test "the page deals the pan that its address names" {
   set_time_limit(120s)

@@ -8,7 +8,7 @@ import ./deal { Deal, PanNumber, another_number, last_number }
 import ./lexicon { Lexicon }
 import ./notebook { Notebook, pan_of_the_day }
 import ./opponent { Opponent }
-import ./pan { Pan }
+import ./pan { Pan, swirls_allowed }
 import ./rival { Rival }
 import ./sound { Speaker }
 import ./word { Word }
@@ -16,8 +16,12 @@ import ./word { Word }
 pub var lexicon = Lexicon.built_in()
 live saved = storage.slot("panning-for-words", Notebook {})
 
-pub var todays_number = number_for_today()
-pub live number: PanNumber = number_in_address() else @todays_number
+// This is the pan for an address that names none. It doesn't change at midnight, since Back has to
+// find the game that was left there.
+live last_default = storage.slot("default-pan", 0, area: :session, shows_notice: false)
+var default_number = unfinished_default() else number_for_today()
+
+pub live number: PanNumber = number_in_address() else @default_number
 
 live deal = Deal.numbered(@number, @lexicon)
 live swirls = @saved.value.swirls(@number)
@@ -45,6 +49,14 @@ task clear_the_field {
   restart on @pan
 
   set_typed("")
+}
+
+task remember_the_default { @last_default.set(@default_number) }
+
+// A reload after midnight carries on with yesterday's game, if it's partway through.
+fn unfinished_default() -> PanNumber? {
+  last = try PanNumber.of(@last_default.value)
+  if 0 < @saved.value.swirls(last).size < swirls_allowed { last } else { none }
 }
 
 fn number_for_today() -> PanNumber {
@@ -95,10 +107,7 @@ pub fn choose_rival(chosen: Rival) { @saved.change(notebook => notebook.rival = 
 
 pub fn set_muted(is_off: Bool) { @saved.change(notebook => notebook.is_muted = is_off) }
 
-pub fn open_todays_pan() {
-  @todays_number = number_for_today()
-  router.push("?pan={@todays_number}")
-}
+pub fn open_todays_pan() { router.push("?pan={number_for_today()}") }
 
 // Any pan may come next, except this one.
 pub fn open_new_pan() {

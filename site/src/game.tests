@@ -28,9 +28,7 @@ test "today's pan follows the player's own date, in a tab that's left open past 
   swirl(tab, ["strong"])
 
   // Midnight doesn't take away the game that's being played.
-  tab.hide()
-  wait(61m)
-  tab.show()
+  pass_midnight(tab)
   expect tab.title() == "Panning for Words, No. {today}" and swirled(tab) == ["strong"]
 
   tab.click("Today's pan")

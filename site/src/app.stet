@@ -22,6 +22,9 @@ with Speaker = WebAudio {}
 // No handler can make a sound, except by way of the function that heeds the switch.
 claim never uses Speaker except [game.play_sound]
 
+// The browser may throw when it's asked for a sound, so a swirl is always saved first.
+claim before Speaker.play_swirl(_, _) { game.save returned _ }
+
 type Sheet = help | words | logbook
 
 var open_sheet: Sheet? = none

@@ -3,6 +3,7 @@
 import locale
 import router
 import storage
+import tasks
 import time
 import ./deal { Deal, PanNumber, another_number, last_number }
 import ./lexicon { Lexicon }
@@ -82,15 +83,22 @@ pub fn swirl_draft() {
     return
   }
 
-  play_sound(swirled, @is_muted)
   save(swirled)
+  try_sound(swirled)
+}
+
+// If the browser can't make the sound, the game goes on without it.
+action try_sound(swirled: Pan) {
+  overlap if running
+
+  await tasks.isolated(() => play_sound(swirled, @is_muted)) catch _ { return }
 }
 
 fn play_sound(swirled: Pan, is_off: Bool) {
   claim if is_off { Speaker.play_swirl never called }
 
   if is_off { return }
-  has_lost_gold = swirled.gold().size < @pan.gold().size
+  has_lost_gold = swirled.gold() != swirled.after(swirled.swirls.size - 1).gold()
   has_won = swirled.is_finished() and swirled.assay().against(@opponent.assay()) == :won
   Speaker.play_swirl(has_lost_gold, has_won)
 }

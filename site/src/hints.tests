@@ -63,3 +63,14 @@ test "a hint for one pan isn't typed into the next" {
   tab.click("Try it")
   expect tab.value("Your word") == ""
 }
+
+// "arm" spares the gold of pan 8, but that says nothing of the next pan's.
+test "a hint goes when its pan does" {
+  set_time_limit(120s)
+  tab = open_pan()
+  tab.click("List the words")
+  tab.click(role(:button, "army"))
+  expect tab.has_text(css(".toast"), "“arm” washes away “army”, and spares the gold.")
+  tab.click("New pan")
+  expect tab.texts(css(".toast")) == []
+}

@@ -2,7 +2,7 @@ import test_tabs { BrowserTab, css, role, wait }
 import ./deal { Deal }
 import ./helpers { would_wash }
 import ./lexicon { Lexicon }
-import ./playing { open_pan, swirl }
+import ./playing { open_pan, saved_game, swirl }
 
 with test_tabs
 
@@ -73,4 +73,31 @@ test "a hint goes when its pan does" {
   expect tab.has_text(css(".toast"), "“arm” washes away “army”, and spares the gold.")
   tab.click("New pan")
   expect tab.texts(css(".toast")) == []
+}
+
+test "every hint that's showing is true of the pan, however the player came to it" {
+  set_time_limit(300s)
+  lexicon = Lexicon.built_in()
+  tab = open_pan()
+  tab.store(:local, "panning-for-words", saved_game(["noon", "noon", "noon", "noon"]))
+  swirl(tab, ["noon"])
+  for way in ["New pan", "back", "Today's pan", "Logbook"] {
+    for row in [1, 2] {
+      tab.click("List the words")
+      tab.click(css("dialog li:nth-child({row}) button"))
+    }
+
+    expect tab.count(css(".toast")) == 2
+    expect_true_hints(tab, lexicon)
+    if way == "back" { tab.back() } else { tab.click(way) }
+    if way == "Logbook" { tab.click("No. 8") }
+    expect_true_hints(tab, lexicon)
+  }
+}
+
+fn expect_true_hints(tab: BrowserTab, lexicon: Lexicon) {
+  number = tab.address().strip_prefix("/?pan=")?.to_int() else panic("the address names a pan")
+  hints = Deal.numbered(number, lexicon).gravel
+    .map(stone => "“{stone.remedy.text}” washes away “{stone.word.text}”")
+  expect tab.texts(css(".toast")).filter(text => not hints.any(it => text.starts_with(it))) == []
 }

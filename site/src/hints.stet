@@ -8,20 +8,24 @@ import ./word { Word }
 pub action offer_hint(word: Word) {
   overlap if running
 
-  number = game.number
   stone = copy (game.pan.deal.gravel.first_where(it => it.word == word) else return)
   hint = "“{stone.remedy.text}” washes away “{word.text}”, and spares the gold."
-  if game.pan.is_finished() {
-    toasts.show(hint)
-    return
-  }
 
-  if not await toasts.show_with_button(hint, "Try it", duration: 6s) { return }
+  // Only a toast that has a button is taken down when its action is stopped.
+  button = if game.pan.is_finished() { "OK" } else { "Try it" }
+  if not await toasts.show_with_button(hint, button, duration: 6s) { return }
 
-  // While the hint was up, the player may have finished this pan, or gone on to other gold.
-  if game.number != number or game.pan.is_finished() { return }
+  // The player may also have finished the pan while the hint was up.
+  if game.pan.is_finished() { return }
   game.set_typed(stone.remedy.text)
   Window.focus("word")
+}
+
+// A word that spares one pan's gold may wash away another's.
+task take_down_old_hints {
+  restart on game.number
+
+  offer_hint.stop()
 }
 
 // The canvas's words as text, for a small screen or a screen reader.

@@ -60,8 +60,7 @@ test "a hint for one pan isn't typed into the next" {
   tab.click("List the words")
   tab.click(role(:button, "army"))
   tab.click("New pan")
-  tab.click("Try it")
-  expect tab.value("Your word") == ""
+  expect not tab.is_visible("Try it") and tab.value("Your word") == ""
 }
 
 // "arm" spares the gold of pan 8, but that says nothing of the next pan's.

@@ -35,3 +35,12 @@ test "the keys spell a word, and warn of the letters that would cost gold" {
   tab.click("Swirl")
   expect tab.texts(css(".ledger b")) == ["strong"]
 }
+
+test "a key puts its letter at the caret" {
+  set_time_limit(120s)
+  tab = open_pan()
+  tab.type("Your word", "stong")
+  for _ in 0..3 { tab.press("left") }
+  tab.click(key("r"))
+  expect tab.value("Your word") == "strong"
+}

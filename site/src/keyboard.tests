@@ -1,4 +1,5 @@
-import test_tabs { css }
+import random
+import test_tabs { BrowserTab, css }
 import ./playing { open_pan, swirl }
 
 with test_tabs
@@ -43,4 +44,29 @@ test "a key puts its letter at the caret" {
   for _ in 0..3 { tab.press("left") }
   tab.click(key("r"))
   expect tab.value("Your word") == "strong"
+}
+
+// The second text has letters that take several bytes, and the third all but fills the field.
+test "the page's keys edit the field just as real ones do" {
+  set_time_limit(300s)
+  start = each("stong", " Café“s” ", "abcdefghijklmnopqrstuvw")
+  choices = ["q", "z", "x", "backspace", "backspace", "left", "left", "shift+left", "home", "end"]
+  var rng = random.new(start.size)
+  presses = List.filled_by(30, _ => choices[rng.below(choices.size)])
+  tab = open_pan()
+  expect edits(tab, start, presses, on_page: true) == edits(tab, start, presses, on_page: false)
+}
+
+// What's in the field after each press.
+fn edits(tab: BrowserTab, start: Str, presses: [Str], on_page: Bool) -> List<Text> {
+  tab.type("Your word", start)
+  presses.map(name => {
+    match name {
+      "backspace" if on_page => tab.click("Erase")
+      "q" | "z" | "x" if on_page => tab.click(key(name))
+      else => tab.press(name)
+    }
+
+    tab.value("Your word")
+  })
 }

@@ -1,4 +1,5 @@
 // The field that a swirl is typed in, with the gold above it and the forecast below.
+import browser
 import widgets/combobox
 import ./game
 import ./keyboard { Keyboard }
@@ -25,6 +26,24 @@ pub view SwirlForm() {
     game.set_typed(text)
     Window.focus("word")
     @list.start_over()
+  }
+
+  fn type_letter(letter: Char) {
+    (before, _, after) = cut_at_selection()
+    if before.char_count() + after.char_count() < longest_entry {
+      retype_around_caret("{before}{letter}", after)
+    }
+  }
+
+  fn erase() {
+    (before, selected, after) = cut_at_selection()
+    kept = if selected.is_empty() { max(before.char_count() - 1, 0) } else { before.char_count() }
+    retype_around_caret(before.first_chars(kept), after)
+  }
+
+  fn retype_around_caret(before: Str, after: Str) {
+    retype(before + after)
+    Window.place_caret("word", before)
   }
 
   <form class="swirl-form" on.submit={game.swirl_draft()}>
@@ -62,10 +81,22 @@ pub view SwirlForm() {
     <Keyboard
       pan={game.pan}
       draft={game.draft}
-      on.letter={retype("{game.draft.text}{value}".first_bytes(longest_entry))}
-      on.erase={retype(game.draft.text.first_bytes(max(game.draft.text.size - 1, 0)))}
+      on.letter={type_letter(value)}
+      on.erase={erase()}
     />
   </form>
+}
+
+// The field's text before its selection, in it and after it. A caret is an empty selection.
+fn cut_at_selection() -> (Text, Text, Text) {
+  field = document.element("input#word")
+  start = field.selection_start else panic("a text field has a selection")
+  end = field.selection_end else panic("a text field has a selection")
+  (
+    String.slice(game.typed, 0, start),
+    String.slice(game.typed, start, end),
+    String.slice(game.typed, end, game.typed.utf16_size()),
+  )
 }
 
 view Nugget(nugget: Word) {

@@ -1,5 +1,5 @@
 // What can be seen on a small screen, or in a window that's been zoomed in.
-import test_tabs { BrowserTab, css, open_blank_tab }
+import test_tabs { BoundingBox, BrowserTab, css, open_blank_tab }
 import ./playing { saved_game }
 
 with test_tabs
@@ -33,4 +33,49 @@ test "on a narrow phone, the weighing isn't cut off" {
   set_time_limit(120s)
   tab = open_phone(320, 568, ["noon", "noon", "noon", "noon", "noon"])
   expect not tab.overflows_horizontally(css(".desk"))
+}
+
+fn is_within(inner: BoundingBox, outer: BoundingBox) -> Bool {
+  // Scrolling stops at a whole pixel.
+  inner.x > outer.x - 1.0
+    and inner.y > outer.y - 1.0
+    and inner.x + inner.width < outer.x + outer.width + 1.0
+    and inner.y + inner.height < outer.y + outer.height + 1.0
+}
+
+// Whether all of it is in the window, and neither scrolled off the desk nor under its buttons.
+fn is_in_sight(tab: BrowserTab, target: Str, screen: BoundingBox) -> Bool {
+  desk = tab.bounding_box(css(".desk"))
+  clear = BoundingBox { ..desk, height: tab.bounding_box(css(".desk > footer")).y - desk.y }
+  box = tab.bounding_box(target)
+  is_within(box, screen) and is_within(box, clear)
+}
+
+test "on any screen, what the player has just asked for is in sight" {
+  set_time_limit(300s)
+  (width, height) = each((844, 390), (320, 568), (375, 560), (667, 375), (932, 340), (1024, 768))
+  screen = BoundingBox { x: 0.0, y: 0.0, width: F64(width), height: F64(height) }
+  tab = open_phone(width, height, ["introduces", "regulatory", "acknowledging", "fellowship"])
+  var hidden = List<Text>()
+  for sheet in ["How to pan", "List the words", "Logbook"] {
+    tab.tap(sheet)
+    title = tab.bounding_box(css("dialog h2"))
+    if not is_within(title, tab.bounding_box(css("dialog"))) { hidden.push(sheet) }
+    tab.press("escape")
+  }
+
+  tab.tap("Your word")
+  for target in ["Your word", "Swirl", css("#forecast"), "Erase"] {
+    if not is_in_sight(tab, target, screen) { hidden.push(target) }
+  }
+
+  // The focus goes to the verdict, and from there through ten swirls and two buttons.
+  tab.paste("Your word", "noon")
+  tab.tap("Swirl")
+  for _ in 0..13 {
+    if not is_in_sight(tab, css(":focus"), screen) { hidden.append(tab.texts(css(":focus"))) }
+    tab.press("tab")
+  }
+
+  expect hidden == []
 }

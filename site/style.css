@@ -57,10 +57,7 @@ h1 { color: var(--gold); font-size: 1.75rem; text-shadow: 0 2px 6px rgb(0 0 0 / 
 :is(.desk, dialog > header) button:not(.primary, .plain) { background: #e9d9b4; color: var(--ink) }
 :is(.desk, dialog > header) button:not(.primary, .plain, :disabled):hover { background: #dfca9b }
 
-/* In a short window the desk scrolls, and these stay in sight. */
 .desk > footer {
-  position: sticky;
-  bottom: 0;
   display: flex;
   flex-wrap: wrap;
   gap: 0.4rem;
@@ -70,6 +67,12 @@ h1 { color: var(--gold); font-size: 1.75rem; text-shadow: 0 2px 6px rgb(0 0 0 / 
 }
 
 .desk > footer > * { flex: 1; gap: 0.3rem; padding-inline: 0.3rem; white-space: nowrap }
+
+/* In a short window the desk scrolls. Its buttons stay in sight, if that leaves room to play. */
+@media (min-height: 30rem) {
+  .desk { scroll-padding-bottom: 4.5rem }
+  .desk > footer { position: sticky; bottom: 0 }
+}
 
 /* The suggestions lie in a strip that's kept clear for them, so they never hide the forecast. */
 .suggestions, .suggestions [role="listbox"] {

@@ -1,3 +1,4 @@
+h2 { outline: none }
 p { margin: 0; color: var(--ink); font-size: 0.95rem }
 .word { font-family: var(--font-words) }
 

@@ -8,7 +8,7 @@ const example_words = ["mask", "crab", "mamma"]
 
 pub view Help(on.close) {
   <dialog.Dialog aria-label="How to pan" on.close={on.close()}>
-    <h2>"How to pan"</h2>
+    <h2 tabindex="-1" autofocus>"How to pan"</h2>
     <p>"Wash out the gray words, and keep the three golden ones. You have five swirls."</p>
     <p>
       "A swirl is a word that you type. It washes away every word that shares "
@@ -29,7 +29,7 @@ pub view Help(on.close) {
       " rival, who pans the same words."
     </p>
     <footer>
-      <button class="primary" autofocus on.click={on.close()}>"Start panning"</button>
+      <button class="primary" on.click={on.close()}>"Start panning"</button>
     </footer>
   </dialog.Dialog>
 }

@@ -53,7 +53,8 @@ fn is_in_sight(tab: BrowserTab, target: Str, screen: BoundingBox) -> Bool {
 
 test "on any screen, what the player has just asked for is in sight" {
   set_time_limit(300s)
-  (width, height) = each((844, 390), (320, 568), (375, 560), (667, 375), (932, 340), (1024, 768))
+  (width, height) =
+    each((844, 390), (320, 568), (375, 560), (667, 375), (932, 340), (1024, 768), (960, 490))
   screen = BoundingBox { x: 0.0, y: 0.0, width: F64(width), height: F64(height) }
   tab = open_phone(width, height, ["introduces", "regulatory", "acknowledging", "fellowship"])
   var hidden = List<Text>()

@@ -69,6 +69,7 @@ pub view SwirlForm() {
         autofocus
         value={game.typed}
         on.input={retype(value)}
+        on.click={if @is_touched { Window.scroll_into_view("keys") }}
         on.keydown={_ = @list.press(event)}
         on.blur={@list.close()}
       />

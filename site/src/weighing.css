@@ -36,7 +36,7 @@ li button:hover { background: #ecdcb8 }
 li button[aria-pressed="true"] { background: #cfe6ea; box-shadow: inset 3px 0 var(--water) }
 li b { font-family: var(--font-words); overflow-wrap: anywhere }
 
-.buttons { display: flex; gap: 0.5rem }
+.buttons { display: flex; flex-wrap: wrap; gap: 0.5rem }
 .buttons > * { flex: 1 }
 
 /* The verdict waits for the last swirl to settle. */

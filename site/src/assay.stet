@@ -29,8 +29,12 @@ pub fn Assay.purity(self) -> Int {
 // Purity alone would reward washing away two nuggets to polish the third. So each nugget is paid
 // for, at a dollar for each percent of purity.
 pub fn Assay.cents(self) -> Int {
+  claim result * 1000 == @nuggets * 100_00 * @purity()
   claim 0 <= result <= @nuggets * 100_00
   claim (result == 300_00) == (@nuggets == 3 and @gravel == 0)
+
+  // Gold is always worth something, even under a whole pan of gravel.
+  claim if @nuggets > 0 and @gravel <= 197 { result > 0 }
 
   @nuggets * @purity() * 10
 }

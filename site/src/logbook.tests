@@ -62,3 +62,22 @@ test "the logbook adds up its pans, and links to each" {
   tab.click("No. 70")
   expect tab.title() == "Panning for Words, No. 70" and tab.count(css("dialog")) == 0
 }
+
+// A save is proved to keep these, but the rival and the sound are written without one.
+test "no control loses the logbook, or another pan's game" {
+  set_time_limit(120s)
+  tab = open_pan()
+  attempts = `[{"number":9,"swirls":["strong"]}]`
+  entry = saved_entry(3, 3, 20, "sal")
+  tab.store(:local, "panning-for-words", "\{\"attempts\":{attempts},\"log\":[{entry}]}")
+  swirl(tab, ["noon"])
+  tab.type("Rival", "ida")
+  for button in ["Turn sound off", "Turn sound on", "Start over", "New pan", "Today's pan"] {
+    tab.click(button)
+  }
+
+  tab.visit("/?pan=9")
+  expect tab.texts(css(".ledger b")) == ["strong"]
+  tab.click("Logbook")
+  expect tab.texts(css("tbody td")) == ["No. 3", "75.0%", "$225.00", "Beat Sal"]
+}

@@ -69,6 +69,9 @@ fn Notebook.record(edit self, entry: Entry) {
 }
 
 pub fn Notebook.entry_for(self, number: PanNumber) -> Entry? {
+  claim (result is none) == not @log.any(entry => entry.number == number)
+  claim if result is some(entry) { entry.number == number and @log.has(entry) }
+
   @log.first_where(entry => entry.number == number)
 }
 

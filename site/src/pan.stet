@@ -131,6 +131,12 @@ pub fn Pan.history(self) -> List<(Word, Washed)> {
       and line.1.gold.size == @after(turn).gold().size - @after(turn + 1).gold().size
   }
 
+  claim every turn, line in result {
+    every nugget in @after(turn).gold() {
+      line.1.gold.has(nugget) == not @after(turn + 1).keeps(nugget)
+    }
+  }
+
   List.filled_by(@swirls.size, turn => {
     proof forecast_comes_true(@after(turn), @swirls[turn], @after(turn + 1))
     (@swirls[turn], @after(turn).washed_by(@swirls[turn]))

@@ -17,6 +17,7 @@ pub fn Rival.play(self, deal: Deal, lexicon: Lexicon) -> Pan {
   claim result.deal == deal and result.swirls.size == 5
   claim every swirl in result.swirls { lexicon.words.any(word => word.text == swirl.text) }
   claim every nugget in deal.gold { result.keeps(nugget) }
+  claim every swirl in result.swirls { swirl.text.size <= @longest_word }
   claim every swirl in result.swirls {
     match self {
       :pete => swirl.text.size <= 5

@@ -10,6 +10,26 @@ It's written in Stet, whose pages are experimental. It has only been tried in Ch
     stet test --scripts # the page tests need Chromium
     stet release        # writes the site to site/dist
 
+## Questions for the owner
+
+1. **Should purity alone decide who wins?** Please settle this before a release. The brief weighs a
+   pan for purity, but the game compares money. So one clean nugget, at 100%, loses to three at 50%.
+   By purity alone, it could pay to wash away two nuggets.
+2. **Should the word list be revised before links are shared?** It refuses ordinary words such as
+   "differently", "endings" and "probability". Hints offer "cock" 242 times over all the pans, and
+   "sex" 41 times. A revision changes some rivals' scores, and may change deals.
+3. **Should "Start over" ask first, or offer Undo?** One press erases a pan's swirls, even after the
+   weighing. The logbook keeps the score, but not the words.
+4. **Should the logbook list unfinished pans?** They're saved, but once the tab is closed, only
+   today's can be found without its number.
+5. **Is the browser's simple storage enough?** Two tabs that save at the same moment can lose a
+   swirl, and a killed browser can lose a minute of saves. A notebook that can't be read is set
+   aside whole, with no notice. A record for each pan would limit all three, but saved games would
+   have to be moved.
+6. **Should a weighed pan keep its rival?** It's shown against whoever is chosen now, so a row that
+   says "Beat Pete" can open on "Ida wins".
+7. **Must every rival be beatable?** Ida cleans pan 949 completely, so a tie is the best there.
+
 ## Playing
 
 - **Type a word, and look before you swirl.** Gravel that would go turns blue, and gold that would
@@ -31,6 +51,8 @@ It's written in Stet, whose pages are experimental. It has only been tried in Ch
 - A word that isn't listed is refused, and costs no swirl. A listed one always counts, even if it
   washes nothing or has been used before.
 - A pan can be started over, but the logbook keeps only its first weighing.
+- An address with no number opens today's pan. Past midnight, an open game stays until "Today's pan"
+  is pressed, and Back returns to it. A reload keeps it only if it's partway through.
 - The list has about 37,000 words in American spelling. It was written for this game, so it lacks
   some real words, and its regular endings make a few odd ones.
 
@@ -45,24 +67,28 @@ These are proved, by `stet prove`:
 - A swirl is accepted exactly when it's listed and fewer than five have been made. One that's
   refused changes nothing. A saved game comes back as its first five listed swirls, in their order.
 - A forecast comes true: the swirl takes that many gray words, and just the nuggets that it names.
-  The ledger has each swirl in order, with how much gravel and gold the pan lost by it.
+  The ledger has each swirl in order, with how much gravel and which nuggets the pan lost by it.
 - A rival's finished pan is the deal that they were given, after five listed swirls, with all its
-  gold. Pete's words have at most five letters, and Sal's seven.
+  gold. Pete's words have at most five letters, and Sal's seven. That also holds of the pan behind
+  the score that's announced for each.
 - A rival's swirls are given out exactly when the player's pan is the same deal and has had five
   swirls, and they earn just the score that was announced. The compiler stops the rest of the page
   from reading a rival's pan, or having a rival play, in any other way.
-- A pan's weighing counts just the words that are left in it. Purity follows the sum above, and is
-  100% only when there's gold and no gravel. More gold or less gravel never pays less, and the pan
-  that pays more wins.
+- A pan's weighing counts just the words that are left in it. Purity and pay follow the sums above.
+  Purity is 100% only when there's gold and no gravel, and any gold pays something. More gold or
+  less gravel never pays less, and the pan that pays more wins.
 - Saving a pan keeps its swirls, and leaves every other pan's alone. Its first weighing is logged
-  with both scores and the rival who was played. A save changes the logbook in no other way.
+  with both scores and the rival who was played. A save changes the logbook in no other way. Looking
+  a pan up in the logbook finds an entry of its own, if it has one.
 - The number that's picked for "New pan" is never the one that it started from.
 - Only one function asks for a sound, and it asks for none when it's told that the sound is off.
-  This rests on Stet's experimental model of a page.
+  It's only asked for after the call that saves the swirl. Both rest on Stet's experimental model of
+  a page.
 
 The proofs stop at those functions. They don't say that the page hands them the right pan, rival or
-switch, or shows their answers. Nor do they say that dealing, or a rival's play, always succeeds:
-each panics if the word lists leave it no choice.
+switch, or shows their answers. So code that made up a finished pan could get a rival's swirls
+early. Nor do they say that dealing, or a rival's play, always succeeds: each panics if the word
+lists leave it no choice.
 
 These are only tested:
 
@@ -72,16 +98,19 @@ These are only tested:
 - The canvas. Tests read every word that it writes, which letters are highlighted, and both lines on
   the rim, through a replay too. In pixels, they check the stones' colors, and that four stones and
   the rim have ink where their letters belong. No test checks a letter's shape.
-- That no word of any rival is in the page's text, tooltips or labels before the weighing, and that
-  playing Sal's words yourself earns exactly Sal's score.
+- That on pan 8, no word of any rival is in the page's text, tooltips or labels before the weighing,
+  and that playing Sal's words yourself earns exactly Sal's score. On other pans, a hint or a gray
+  word may happen to be one that a rival plays.
+- That a hint goes when its pan does, and that the page's keys edit the field as real ones do.
+- That the keys, the dialogs' titles and the weighing's focus are in sight on seven sizes of screen.
+- That changing the rival or the sound leaves the logbook and other games alone.
 - That a number always deals the same pan, of 200 different listed words. test/every_deal.stet holds
   all 9,999 to what was published, and a test does the same for the word list.
 - That every rival can play every pan. `stet run --release slow/every_pan.stet` tries them all, in
   about a minute, and isn't part of `stet test`.
-- That today's pan follows the player's own date. Past midnight, an open game stays until "Today's
-  pan" is pressed.
+- That today's pan follows the player's own date, and that an unfinished game outlasts midnight.
 - Which sound each swirl asks for, and that none is asked for while the sound is off. No test
-  listens to the sound itself.
+  listens to the sound itself, or makes it fail.
 - That tabs share a pan's swirls, even if one was frozen while another played. Two that save within
   a few milliseconds can still lose a swirl, since the browser has no lock.
 - The exact sum in dollars, the rivals' choice of words, the word endings, the layout of the stones,

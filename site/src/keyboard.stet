@@ -12,7 +12,13 @@ pub view Keyboard(pan: Pan, draft: Word, on.letter: Char, on.erase) {
   live most = max(@gravel_counts.values().max() else 0, 1)
 
   // Pressing a key leaves the focus in the field, and Tab skips the keys, as it has real ones.
-  <div id="keys" class="keyboard" role="group" aria-label="Letters" on.mousedown={event.prevent_default()}>
+  <div
+    id="keys"
+    class="keyboard"
+    role="group"
+    aria-label="Letters"
+    on.mousedown={event.prevent_default()}
+  >
     for row in rows {
       <div class="keys">
         for letter in row.bytes {

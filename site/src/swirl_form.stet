@@ -79,12 +79,7 @@ pub view SwirlForm() {
       <button class="primary">"Swirl"</button>
     </div>
     <Forecast/>
-    <Keyboard
-      pan={game.pan}
-      draft={game.draft}
-      on.letter={type_letter(value)}
-      on.erase={erase()}
-    />
+    <Keyboard pan={game.pan} draft={game.draft} on.letter={type_letter(value)} on.erase={erase()}/>
   </form>
 }
 

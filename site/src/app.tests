@@ -93,6 +93,24 @@ test "a word that isn't listed, an empty field and a second Enter cost no swirl"
   expect tab.texts(css(".ledger b")) == ["strong"]
 }
 
+test "an added word is swirled and saved like any other, and the rivals don't learn it" {
+  set_time_limit(120s)
+  tab = open_pan()
+  swirl(tab, ["tiredness", "differently"])
+  lines: List<Text> = ["tiredness −80 gray", "differently −31 gray −1 gold"]
+  expect tab.texts(css(".ledger li:not(.unused)")) == lines
+  tab.reload()
+  expect tab.texts(css(".ledger li:not(.unused)")) == lines
+  expect tab.texts(css(".nuggets .lost b")) == ["royal"]
+  for (rival, worth) in [("pete", "$150.00"), ("sal", "$204.30"), ("ida", "$243.00")] {
+    tab.type("Rival", rival)
+    expect tab.texts(css(".rival .worth")) == [worth]
+  }
+
+  swirl(tab, ["app", "apps", "blogger"])
+  expect tab.has_text(css(".weighing"), "Ida knows words of any length, but never plans ahead.")
+}
+
 test "picking a suggestion fills the field, and doesn't swirl" {
   set_time_limit(120s)
   tab = open_pan()

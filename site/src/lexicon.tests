@@ -13,6 +13,17 @@ test "the list has words of every kind, with their endings" {
   }
 }
 
+test "everyday words that the first list lacked are listed" {
+  lexicon = Lexicon.built_in()
+  everyday = [
+    "differently", "substantially", "simultaneously", "individually", "straightforwardly",
+    "tiredness", "unhappiness", "probability", "documentation", "interpretation", "compensation",
+    "disagreement", "endings", "beginnings", "engineering", "rebuilding", "subordinate",
+    "collective", "gingerbread", "blogger", "app", "apps",
+  ]
+  expect everyday.filter(text => lexicon.find(text) is none) == []
+}
+
 test "each word is listed once, and is 3 to 18 plain letters" {
   words = Lexicon.built_in().words
   expect words.size > 36_000

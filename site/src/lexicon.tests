@@ -24,6 +24,32 @@ test "everyday words that the first list lacked are listed" {
   expect everyday.filter(text => lexicon.find(text) is none) == []
 }
 
+// The words that `stems` would make, if their `ending` gave way to `other_ending`.
+fn derived(stems: [Str], ending: Str, other_ending: Str, except: [Str] = []) -> List<Text> {
+  stems
+    .filter(stem => not except.has(stem))
+    .filter_map(stem => stem.strip_suffix(ending).map(root => "{root}{other_ending}"))
+}
+
+// No dictionary is at hand, but these families are regular enough to show up their own gaps.
+test "a listed word's regular adverb or noun is listed too" {
+  texts = Lexicon.built_in().words.map(word => word.text)
+  (all, listed) = (texts.map(text => text[..]), Set.of(texts))
+  have_no_adverb = [
+    "bayous", "couscous", "ferrous", "fibrous", "gaseous", "gibbous", "igneous", "mucous",
+    "nitrous", "rendezvous", "resinous", "sulfurous", "venous", "vitreous",
+  ]
+  have_no_noun = [
+    "abate", "advocate", "berate", "date", "debate", "grate", "hate", "infuriate", "mandate",
+    "mate", "overrate", "resonate", "skate", "update",
+  ]
+  family = derived(all, "ous", "ously", except: have_no_adverb)
+    + derived(all, "ical", "ically", except: ["sabbatical"])
+    + derived(verbs.words().list(), "ate", "ation", except: have_no_noun)
+    + derived(adjectives.words().list(), "y", "iness", except: ["coy", "dopey", "gray", "pricey"])
+  expect family.size > 800 and family.filter(text => not listed.has(text)) == []
+}
+
 test "each word is listed once, and is 3 to 18 plain letters" {
   words = Lexicon.built_in().words
   expect words.size > 36_000

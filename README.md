@@ -15,8 +15,7 @@ It's written in Stet, whose pages are experimental. It has only been tried in Ch
 1. **Should purity alone decide who wins?** Please settle this before a release. The brief weighs a
    pan for purity, but the game compares money. So one clean nugget, at 100%, loses to three at 50%.
    By purity alone, it could pay to wash away two nuggets.
-2. **Should the word list be revised before links are shared?** It refuses ordinary words such as
-   "differently", "endings" and "probability". Hints offer "cock" 242 times over all the pans, and
+2. **Should the word list be revised before links are shared?** Hints offer "cock" 242 times over all the pans, and
    "sex" 41 times. A revision changes some rivals' scores, and may change deals.
 3. **Should "Start over" ask first, or offer Undo?** One press erases a pan's swirls, even after the
    weighing. The logbook keeps the score, but not the words.
@@ -38,7 +37,7 @@ It's written in Stet, whose pages are experimental. It has only been tried in Ch
   letter, and a red key would cost you a nugget.
 - **Click a gray word** for a swirl that removes it and spares the gold. "List the words" gives the
   same hints without a pointer.
-- **Pick a rival.** Pete knows words of up to five letters, Sal up to seven, and Ida all of them.
+- **Pick a rival.** Pete knows words of up to five letters, Sal up to seven, and Ida of any length.
   You see their score from the start, and can watch their swirls once you've made yours.
 - **There's a pan for each day,** and 9,999 in all. `?pan=8` opens the same one for everybody.
   Games and a logbook are kept in the browser.
@@ -129,8 +128,11 @@ All of it is in site/src.
 | The canvases | pan_canvas, paint_pan, paint_stone, lettering, river |
 | The rest of the page | app, scales, swirl_form, keyboard, ledger, weighing, hints, logbook, help, wording, sound |
 
-A change to the word lists can change what a number deals, and so the meaning of saved games and
-shared links. `stet test --scripts` fails if it does.
+**To add a word,** put it in site/src/words/added: in nouns.txt or verbs.txt if its endings are
+regular, and otherwise in others.txt, with each form written out. The player can then swirl it, and
+it may be suggested. No deal, hint or rival changes, since those use only the original lists, which
+are directly in words/. Leave those alone, and remove no word, or saved games and shared links would
+change their meaning. `stet test --scripts` fails if the original lists change.
 
 The page uses Stet's look, icons, dialog, toasts, tooltips, combobox and data table. The lists of
 five swirls don't use the data table, since they're steps in a fixed order, with nothing to sort.

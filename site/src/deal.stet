@@ -34,6 +34,7 @@ pub type Deal { pub readonly gold: List<Word>, pub readonly gravel: List<Gravel>
 
 pub fn Deal.numbered(number: PanNumber, lexicon: Lexicon) -> Deal {
   claim every stone in result.gravel { lexicon.words.has(stone.remedy) }
+  claim every stone in result.gravel { lexicon.original.has(stone.remedy) }
 
   var rng = random.new(number)
   gold = rng.sample(gold_words.words().list(), gold_count).map(text => Word(text))
@@ -46,7 +47,7 @@ pub fn Deal.numbered(number: PanNumber, lexicon: Lexicon) -> Deal {
 // Fills the pan with the first candidates that have a remedy. It's none if too few of them do.
 pub fn Deal.from_candidates(gold: [Word], candidates: [Word], lexicon: Lexicon) -> Deal? {
   claim if result is some(deal) {
-    deal.gold == gold and every stone in deal.gravel { lexicon.words.has(stone.remedy) }
+    deal.gold == gold and every stone in deal.gravel { lexicon.original.has(stone.remedy) }
   }
 
   if gold.size != gold_count { return none }
@@ -66,13 +67,16 @@ pub fn Deal.from_candidates(gold: [Word], candidates: [Word], lexicon: Lexicon) 
   none
 }
 
-// The listed words that spare all the gold.
+// The original words that spare all the gold. An added one would change what a number deals, and
+// what a rival makes of it.
 pub fn safe_words(gold: [Word], lexicon: Lexicon) -> List<Word> {
   claim every word in result {
-    lexicon.words.has(word) and every nugget in gold { not word.washes(nugget) }
+    lexicon.original.has(word) and every nugget in gold { not word.washes(nugget) }
   }
 
-  claim every word in lexicon.words { result.has(word) or gold.any(nugget => word.washes(nugget)) }
+  claim every word in lexicon.original {
+    result.has(word) or gold.any(nugget => word.washes(nugget))
+  }
 
-  lexicon.words.filter(word => not gold.any(nugget => word.washes(nugget)))
+  lexicon.original.filter(word => not gold.any(nugget => word.washes(nugget)))
 }

@@ -2,17 +2,31 @@
 import ./inflection { Kind }
 import ./word { Word }
 
+// These are the lists that the game was first published with. They decide the deals, the hints and
+// the rivals' swirls, so they must never change.
 pub const nouns: Str = embed "words/nouns.txt"
 const verbs: Str = embed "words/verbs.txt"
 const doubling_verbs: Str = embed "words/doubling_verbs.txt"
 const adjectives: Str = embed "words/adjectives.txt"
 const others: Str = embed "words/others.txt"
 
-// The words are in alphabetical order.
-pub type Lexicon { pub readonly words: List<Word> }
+// A new word goes in one of these, which only the player draws on.
+const added_nouns: Str = embed "words/added/nouns.txt"
+const added_verbs: Str = embed "words/added/verbs.txt"
+const added_others: Str = embed "words/added/others.txt"
 
-pub fn Lexicon.new(texts: [Text]) -> Lexicon {
-  Lexicon { words: texts.sorted().map(text => Word(text)) }
+// `words` is all that can be swirled, and `original` leaves out those that were added. Both are in
+// alphabetical order.
+pub type Lexicon { pub readonly words: List<Word>, pub readonly original: List<Word> }
+  claim every word in @original { @words.has(word) }
+
+pub fn Lexicon.new(texts: [Text], added: [Text] = []) -> Lexicon {
+  claim result.original.map(word => word.text) == texts.sorted()
+
+  original = texts.sorted().map(text => Word(text))
+  var words = original + added.map(text => Word(text))
+  words.sort_by(word => word.text[..])
+  Lexicon { words, original }
 }
 
 pub fn Lexicon.built_in() -> Lexicon {
@@ -22,7 +36,13 @@ pub fn Lexicon.built_in() -> Lexicon {
   add_forms(edit texts, doubling_verbs, :doubling_verb)
   add_forms(edit texts, adjectives, :adjective)
   add_forms(edit texts, others, :other)
-  Lexicon(texts.into_list())
+
+  var added = Set<Text>()
+  add_forms(edit added, added_nouns, :noun)
+  add_forms(edit added, added_verbs, :verb)
+  add_forms(edit added, added_others, :other)
+  new_texts = added.into_list().filter(text => not texts.has(text))
+  Lexicon(texts.into_list(), added: new_texts)
 }
 
 fn add_forms(edit texts: Set<Text>, list: Str, kind: Kind) {

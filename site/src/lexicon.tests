@@ -32,9 +32,10 @@ fn derived(stems: [Str], ending: Str, other_ending: Str, except: [Str] = []) -> 
 }
 
 // No dictionary is at hand, but these families are regular enough to show up their own gaps.
-test "a listed word's regular adverb or noun is listed too" {
-  texts = Lexicon.built_in().words.map(word => word.text)
-  (all, listed) = (texts.map(text => text[..]), Set.of(texts))
+test "an original word's regular adverb or noun is listed too" {
+  lexicon = Lexicon.built_in()
+  stems = lexicon.original.map(word => word.text[..])
+  listed = Set.of(lexicon.words.map(word => word.text))
   have_no_adverb = [
     "bayous", "couscous", "ferrous", "fibrous", "gaseous", "gibbous", "igneous", "mucous",
     "nitrous", "rendezvous", "resinous", "sulfurous", "venous", "vitreous",
@@ -43,8 +44,8 @@ test "a listed word's regular adverb or noun is listed too" {
     "abate", "advocate", "berate", "date", "debate", "grate", "hate", "infuriate", "mandate",
     "mate", "overrate", "resonate", "skate", "update",
   ]
-  family = derived(all, "ous", "ously", except: have_no_adverb)
-    + derived(all, "ical", "ically", except: ["sabbatical"])
+  family = derived(stems, "ous", "ously", except: have_no_adverb)
+    + derived(stems, "ical", "ically", except: ["sabbatical"])
     + derived(verbs.words().list(), "ate", "ation", except: have_no_noun)
     + derived(adjectives.words().list(), "y", "iness", except: ["coy", "dopey", "gray", "pricey"])
   expect family.size > 800 and family.filter(text => not listed.has(text)) == []
@@ -59,10 +60,10 @@ test "each word is listed once, and is 3 to 18 plain letters" {
   }
 }
 
-// A word that's removed drops out of saved games, and one that's added can change a rival's score.
-// Only change this hash if you mean that to happen.
-test "the list is the one that was published" {
-  texts = Lexicon.built_in().words.map(word => word.text)
+// A word that's removed drops out of saved games, and a new one here can change a rival's score.
+// So put new words in words/added, and leave this hash alone.
+test "the original list is the one that was published" {
+  texts = Lexicon.built_in().original.map(word => word.text)
   expect fnv.hash_64(texts.join(" ")) == 0x1d362a8410dd2b39
 }
 

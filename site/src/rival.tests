@@ -1,4 +1,6 @@
+import random
 import ./helpers { simple_deal, simple_lexicon, would_wash }
+import ./word { alphabet }
 
 fn swirl_texts(pan: Pan) -> List<Text> { pan.swirls.map(swirl => swirl.text) }
 
@@ -13,7 +15,7 @@ test "no word that a rival knows would have washed more than the one that they s
   set_time_limit(120s)
   lexicon = Lexicon.built_in()
   deal = Deal.numbered(4096, lexicon)
-  safe = lexicon.words
+  safe = lexicon.original
     .map(word => word.text)
     .filter(text => not deal.gold.any(nugget => would_wash(text, nugget.text)))
   (rival, longest) = each((Rival.pete, 5), (Rival.sal, 7), (Rival.ida, 18))
@@ -42,4 +44,19 @@ test "a rival keeps the gold, and is weighed on just what their swirls leave" {
       gravel_to_beat = left
     }
   }
+}
+
+// Made-up words are the likeliest to do harm: a short one sorts ahead of the hints, and a long one
+// beats the rivals' swirls.
+test "whatever words are added, the deal, its hints and the rivals' swirls stay as they were" {
+  set_time_limit(120s)
+  number = each(8, 949, 9999)
+  texts = Lexicon.built_in().original.map(word => word.text)
+  var rng = random.new(number)
+  letters = alphabet.bytes.map(letter => "{Char(letter)}")
+  added = List.filled_by(5000, i => rng.sample(letters, 3 + i % 10).join(""))
+  (before, after) = (Lexicon(texts), Lexicon(texts, added: added))
+  deal = Deal.numbered(number, before)
+  expect after.words.size == before.words.size + 5000 and Deal.numbered(number, after) == deal
+  for rival in Rival.all { expect rival.play(deal, after) == rival.play(deal, before) }
 }

@@ -34,7 +34,7 @@ pub fn verdict(yours: Assay, theirs: Assay, rival: Str) -> Text {
 pub table habit(rival: Rival) -> Str {
   :pete => "Pete knows no word over five letters."
   :sal  => "Sal knows no word over seven letters."
-  :ida  => "Ida knows every word, but never plans ahead."
+  :ida  => "Ida knows words of any length, but never plans ahead."
 }
 
 // A result to paste to a friend. It gives none of the words away.

@@ -1,0 +1,1 @@
+app beginning blogger collective compensation disagreement ending interpretation probability

@@ -1,0 +1,2 @@
+differently documentation engineering gingerbread individually rebuilding simultaneously
+straightforwardly substantially tiredness unhappiness

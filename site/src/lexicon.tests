@@ -24,6 +24,12 @@ test "everyday words that the first list lacked are listed" {
   expect everyday.filter(text => lexicon.find(text) is none) == []
 }
 
+test "an added noun or verb has its endings" {
+  lexicon = Lexicon.built_in()
+  forms = ["weddings", "capabilities", "smartwatches", "aftershocks", "unfollowed", "digitizing"]
+  expect forms.filter(text => lexicon.find(text) is none) == []
+}
+
 // The words that `stems` would make, if their `ending` gave way to `other_ending`.
 fn derived(stems: [Str], ending: Str, other_ending: Str, except: [Str] = []) -> List<Text> {
   stems

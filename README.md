@@ -52,8 +52,9 @@ It's written in Stet, whose pages are experimental. It has only been tried in Ch
 - A pan can be started over, but the logbook keeps only its first weighing.
 - An address with no number opens today's pan. Past midnight, an open game stays until "Today's pan"
   is pressed, and Back returns to it. A reload keeps it only if it's partway through.
-- The list has about 37,000 words in American spelling. It was written for this game, so it lacks
-  some real words, and its regular endings make a few odd ones.
+- The list has about 42,000 words in American spelling. It was written for this game and isn't
+  complete, so it still lacks some real words, and its regular endings make a few odd ones. The
+  rivals know only the 37,000 that it began with.
 
 ## The rules that it keeps
 
@@ -129,10 +130,11 @@ All of it is in site/src.
 | The rest of the page | app, scales, swirl_form, keyboard, ledger, weighing, hints, logbook, help, wording, sound |
 
 **To add a word,** put it in site/src/words/added: in nouns.txt or verbs.txt if its endings are
-regular, and otherwise in others.txt, with each form written out. The player can then swirl it, and
-it may be suggested. No deal, hint or rival changes, since those use only the original lists, which
-are directly in words/. Leave those alone, and remove no word, or saved games and shared links would
-change their meaning. `stet test --scripts` fails if the original lists change.
+regular, and otherwise in others.txt, with each form written out. It must be 3 to 18 small letters.
+The player can then swirl it, and it may be suggested. No deal, hint or rival changes, since those
+use only the original lists, which are directly in words/. Leave those alone, and remove no word, or
+saved games and shared links would change their meaning. `stet test --scripts` fails if the original
+lists change.
 
 The page uses Stet's look, icons, dialog, toasts, tooltips, combobox and data table. The lists of
 five swirls don't use the data table, since they're steps in a fixed order, with nothing to sort.

@@ -121,6 +121,16 @@ test "picking a suggestion fills the field, and doesn't swirl" {
   expect tab.value("Your word") == "strongly" and tab.count(css(".ledger b")) == 0
 }
 
+test "a crude word isn't suggested, but counts when it's typed in full" {
+  set_time_limit(120s)
+  tab = open_pan("/?pan=9")
+  tab.type("Your word", "coc")
+  expect tab.texts(css(".suggestions [role=option]")) == ["cocky", "cocoa", "cocked", "cockle"]
+  swirl(tab, ["cock"])
+  tab.reload()
+  expect tab.texts(css(".ledger li:not(.unused)")) == ["cock −5 gray"]
+}
+
 test "the help's examples follow the rule" {
   set_time_limit(120s)
   tab = open_pan()

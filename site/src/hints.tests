@@ -23,6 +23,19 @@ test "the list has the words that are left, and a hint does what it says" {
   expect left.has("geek") and not left.has("army")
 }
 
+test "a hint isn't a crude word" {
+  set_time_limit(120s)
+  (number, gray, hint) = each((9, "crock", "cook"), (124, "excess", "axes"))
+  tab = open_pan("/?pan={number}")
+  tab.click("List the words")
+  tab.click(role(:button, gray))
+  expect tab.has_text(css(".toast"), "“{hint}” washes away “{gray}”, and spares the gold.")
+  tab.click("Try it")
+  tab.click("Swirl")
+  tab.click("List the words")
+  expect tab.count(css(".nuggets .lost")) == 0 and not tab.texts(css("dialog li")).has(gray)
+}
+
 // Expects the open list to have just the words that those swirls leave in pan 8.
 fn expect_listed(tab: BrowserTab, gold: Str, swirls: [Str]) {
   gravel = Deal.numbered(8, Lexicon.built_in()).gravel.map(stone => stone.word.text)

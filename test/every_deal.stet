@@ -1,7 +1,9 @@
 // Deals every numbered pan, and checks that it's the one that was first published. Shared links and
 // saved games hold only a number, so a number that came to deal other words would spoil them.
+// It also checks that each hint is the one that was published, unless that was crude.
 import fnv
 import parallel
+import /site/src/crude { is_crude }
 import /site/src/deal { Deal, PanNumber }
 import /site/src/lexicon { Lexicon }
 
@@ -15,6 +17,20 @@ const published: List<u64> = [
 
 const pans_per_hash = 1111
 
+// A published hint was the shortest other word that would do, and the first of those by spelling.
+fn check_hints(number: PanNumber, deal: Deal, lexicon: Lexicon) {
+  safe = lexicon.original
+    .filter(word => not deal.gold.any(nugget => word.washes(nugget)))
+    .sorted_by(word => word.text.size)
+  for stone in deal.gravel {
+    first = safe.first_where(word => word.washes(stone.word) and word != stone.word)
+      else panic("on pan {number}, nothing washes {stone.word.text}")
+    if is_crude(stone.remedy.text) or (stone.remedy != first and not is_crude(first.text)) {
+      panic("on pan {number}, the hint for {stone.word.text} is {stone.remedy.text}")
+    }
+  }
+}
+
 fn words_of(number: PanNumber, lexicon: Lexicon, listed: Set<Text>) -> Text {
   deal = Deal.numbered(number, lexicon)
   texts = deal.gold.map(word => word.text) + deal.gravel.map(stone => stone.word.text)
@@ -22,6 +38,7 @@ fn words_of(number: PanNumber, lexicon: Lexicon, listed: Set<Text>) -> Text {
     panic("pan {number} doesn't have 200 different listed words")
   }
 
+  check_hints(number, deal, lexicon)
   texts.join(" ")
 }
 

@@ -1,5 +1,6 @@
 // Dealing a pan: three golden words, and gray ones that can all be washed out without losing gold.
 import random
+import ./crude { is_crude }
 import ./lexicon { Lexicon, nouns }
 import ./word { Word }
 
@@ -31,6 +32,8 @@ pub type Deal { pub readonly gold: List<Word>, pub readonly gravel: List<Gravel>
   claim every stone in @gravel {
     stone.remedy.washes(stone.word) and every nugget in @gold { not stone.remedy.washes(nugget) }
   }
+  // A remedy is shown as a hint.
+  claim every stone in @gravel { not is_crude(stone.remedy.text) }
 
 pub fn Deal.numbered(number: PanNumber, lexicon: Lexicon) -> Deal {
   claim every stone in result.gravel { lexicon.words.has(stone.remedy) }

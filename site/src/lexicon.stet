@@ -1,4 +1,5 @@
 // The built-in list of words, from which every swirl has to come.
+import ./crude { is_crude }
 import ./inflection { Kind }
 import ./word { Word }
 
@@ -60,6 +61,8 @@ pub fn Lexicon.find(self, text: Str) -> Word? {
 
 // The first few words that begin with `start` and go on from there, shortest first.
 pub fn Lexicon.completions(self, start: Str, most: Size) -> List<Text> {
+  claim every text in result { not is_crude(text) }
+
   var found = @words.filter(word => word.text.size > start.size and word.text.starts_with(start))
   found.sort_by(word => word.text.size)
   found.truncate(most)

@@ -78,3 +78,8 @@ test "completions are the shortest words that go on from what's typed" {
   expect lexicon.completions("gold", 3) == ["golds", "golden", "goldfish"]
   expect lexicon.completions("silver", 3) == []
 }
+
+test "a crude word's place among the completions goes to the next word" {
+  lexicon = Lexicon(["sextant", "sexy", "sexes", "sextet", "sexed", "sexton"])
+  expect lexicon.completions("sex", 2) == ["sextet", "sexton"]
+}

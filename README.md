@@ -15,8 +15,6 @@ It's written in Stet, whose pages are experimental. It has only been tried in Ch
 1. **Should purity alone decide who wins?** Please settle this before a release. The brief weighs a
    pan for purity, but the game compares money. So one clean nugget, at 100%, loses to three at 50%.
    By purity alone, it could pay to wash away two nuggets.
-2. **Should the word list be revised before links are shared?** Hints offer "cock" 242 times over all the pans, and
-   "sex" 41 times. A revision changes some rivals' scores, and may change deals.
 3. **Should "Start over" ask first, or offer Undo?** One press erases a pan's swirls, even after the
    weighing. The logbook keeps the score, but not the words.
 4. **Should the logbook list unfinished pans?** They're saved, but once the tab is closed, only
@@ -52,6 +50,8 @@ It's written in Stet, whose pages are experimental. It has only been tried in Ch
 - A pan can be started over, but the logbook keeps only its first weighing.
 - An address with no number opens today's pan. Past midnight, an open game stays until "Today's pan"
   is pressed, and Back returns to it. A reload keeps it only if it's partway through.
+- No hint or suggestion is one of the crude words in site/src/crude.stet. They still count when
+  they're typed in full. A rival may swirl one of the milder ones, since their swirls never change.
 - The list has about 42,000 words in American spelling. It was written for this game and isn't
   complete, so it still lacks some real words, and its regular endings make a few odd ones. The
   rivals know only the 37,000 that it began with.

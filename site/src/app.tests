@@ -125,7 +125,7 @@ test "a crude word isn't suggested, but counts when it's typed in full" {
   set_time_limit(120s)
   tab = open_pan("/?pan=9")
   tab.type("Your word", "coc")
-  expect tab.texts(css(".suggestions [role=option]")) == ["cocky", "cocoa", "cocked", "cockle"]
+  expect tab.texts(css(".suggestions [role=option]")) == ["cocky", "cocoa", "coccyx", "cocked"]
   swirl(tab, ["cock"])
   tab.reload()
   expect tab.texts(css(".ledger li:not(.unused)")) == ["cock −5 gray"]

@@ -60,9 +60,11 @@ pub fn Deal.from_candidates(gold: [Word], candidates: [Word], lexicon: Lexicon) 
   var gravel = List<Gravel>()
   for word in candidates {
     invariant every stone in gravel { stone.remedy.washes(stone.word) and safe.has(stone.remedy) }
+    invariant every stone in gravel { not is_crude(stone.remedy.text) }
 
     if gold.has(word) { continue }
-    remedy = safe.first_where(swirl => swirl.washes(word) and swirl != word) else continue
+    remedy =
+      safe.first_where(it => it.washes(word) and it != word and not is_crude(it.text)) else continue
     gravel.push(Gravel { word, remedy })
     if gravel.size == gravel_count { return Deal { gold, gravel } }
   }

@@ -60,10 +60,12 @@ pub fn Lexicon.find(self, text: Str) -> Word? {
 }
 
 // The first few words that begin with `start` and go on from there, shortest first.
+// Crude ones are passed over.
 pub fn Lexicon.completions(self, start: Str, most: Size) -> List<Text> {
   claim every text in result { not is_crude(text) }
 
   var found = @words.filter(word => word.text.size > start.size and word.text.starts_with(start))
+  found.retain(word => not is_crude(word.text))
   found.sort_by(word => word.text.size)
   found.truncate(most)
   found.map(word => word.text)

@@ -1,0 +1,1 @@
+// "Start over", and the question that it asks first.

@@ -1,5 +1,6 @@
 // Panning for Words: the pan on a canvas, and beside it the desk where it's played and weighed.
 import icons { Icon }
+import widgets/dialog
 import widgets/toasts
 import widgets/tooltips
 import ./game
@@ -24,6 +25,9 @@ claim never uses Speaker except [game.play_sound]
 
 // The browser may throw when it's asked for a sound, so a swirl is always saved first.
 claim before Speaker.play_swirl(_, _) { game.save returned _ }
+
+// Swirls are only erased once the player has agreed to it.
+claim before game.start_over() { dialog.confirm returned true }
 
 type Sheet = help | words | logbook
 

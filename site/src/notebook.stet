@@ -28,6 +28,8 @@ pub fn Notebook.swirls(self, number: PanNumber) -> List<Text> {
 
 // Keeps the pan as it is now, and logs it if this is its first weighing.
 pub fn Notebook.save(edit self, number: PanNumber, yours: Pan, opponent: Opponent) {
+  // A save is never a way to erase a game.
+  proved require not yours.swirls.is_empty()
   claim @swirls(number) == yours.swirls.map(swirl => swirl.text)
   claim every other: PanNumber {
     other == number or @swirls(other) == (old self).swirls(other)

@@ -1,5 +1,5 @@
 import test_tabs { BrowserTab, css }
-import ./playing { open_pan, pan_label, swirl }
+import ./playing { open_pan, pan_label, saved_game, swirl }
 
 with test_tabs
 
@@ -43,4 +43,34 @@ test "going Back takes the question away, and erases neither pan" {
   expect tab.count(css("dialog")) == 0 and swirled(tab) == ["introduces"]
   tab.forward()
   expect tab.count(css("dialog")) == 0 and swirled(tab) == ["introduces"]
+}
+
+// The other tab's save may be heard or, if this tab was frozen, missed.
+test "whatever another tab does meanwhile, only the swirls that were agreed to are erased" {
+  set_time_limit(300s)
+  is_heard = each(true, false)
+  asked_about: List<Str> = ["strong", "medial"]
+  others: List<List<Str>> = [
+    asked_about,
+    ["strong", "medial", "noon"],
+    ["medial", "strong"],
+    ["strong"],
+    [],
+  ]
+  tab = open_pan()
+  for theirs in others {
+    for answer in ["Erase swirls", "Keep them"] {
+      tab.store(:local, "panning-for-words", saved_game(asked_about))
+      tab.click("Start over")
+      tab.store(:local, "panning-for-words", saved_game(theirs, rival: "sal"), is_heard: is_heard)
+      is_asking = tab.count(css("dialog")) == 1
+      expect (theirs, is_asking) == (theirs, theirs == asked_about or not is_heard)
+      if is_asking { tab.click(answer) }
+
+      tab.reload()
+      left = if theirs == asked_about and answer == "Erase swirls" { [] } else { theirs }
+      expect (answer, swirled(tab).join(" ")) == (answer, left.join(" "))
+      expect tab.value("Rival") == "sal"
+    }
+  }
 }

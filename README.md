@@ -15,8 +15,6 @@ It's written in Stet, whose pages are experimental. It has only been tried in Ch
 1. **Should purity alone decide who wins?** Please settle this before a release. The brief weighs a
    pan for purity, but the game compares money. So one clean nugget, at 100%, loses to three at 50%.
    By purity alone, it could pay to wash away two nuggets.
-3. **Should "Start over" ask first, or offer Undo?** One press erases a pan's swirls, even after the
-   weighing. The logbook keeps the score, but not the words.
 4. **Should the logbook list unfinished pans?** They're saved, but once the tab is closed, only
    today's can be found without its number.
 5. **Is the browser's simple storage enough?** Two tabs that save at the same moment can lose a
@@ -48,6 +46,8 @@ It's written in Stet, whose pages are experimental. It has only been tried in Ch
 - A word that isn't listed is refused, and costs no swirl. A listed one always counts, even if it
   washes nothing or has been used before.
 - A pan can be started over, but the logbook keeps only its first weighing.
+- "Start over" asks first. If the pan or its swirls change meanwhile, by Back or in another tab, the
+  question goes and nothing is erased.
 - An address with no number opens today's pan. Past midnight, an open game stays until "Today's pan"
   is pressed, and Back returns to it. A reload keeps it only if it's partway through.
 - No hint or suggestion is one of the crude words in site/src/crude.stet. They still count when

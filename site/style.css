@@ -54,8 +54,13 @@ h1 { color: var(--gold); font-size: 1.75rem; text-shadow: 0 2px 6px rgb(0 0 0 / 
   box-shadow: 0 0 0 1px rgb(0 0 0 / 0.4), 0 12px 30px rgb(0 0 0 / 0.45);
 }
 
-:is(.desk, dialog > header) button:not(.primary, .plain) { background: #e9d9b4; color: var(--ink) }
-:is(.desk, dialog > header) button:not(.primary, .plain, :disabled):hover { background: #dfca9b }
+:is(.desk, dialog > header, [role="alertdialog"]) button:not(.primary, .plain, .danger) {
+  background: #e9d9b4;
+  color: var(--ink);
+}
+
+:is(.desk, dialog > header, [role="alertdialog"])
+  button:not(.primary, .plain, .danger, :disabled):hover { background: #dfca9b }
 
 .desk > footer {
   display: flex;

@@ -14,6 +14,7 @@ import ./replay
 import ./river { River }
 import ./scales { Scales }
 import ./sound { Speaker, WebAudio }
+import ./start_over { StartOver }
 import ./swirl_form { SwirlForm }
 import ./weighing { Weighing }
 
@@ -27,7 +28,7 @@ claim never uses Speaker except [game.play_sound]
 claim before Speaker.play_swirl(_, _) { game.save returned _ }
 
 // Swirls are only erased once the player has agreed to it.
-claim before game.start_over() { dialog.confirm returned true }
+claim before game.start_over(_, _) { dialog.confirm returned true }
 
 type Sheet = help | words | logbook
 
@@ -54,6 +55,7 @@ view Page() {
         :words => <WordList pan={replay.shown_pan} on.close={@open_sheet = none}/>
       }
     }
+    <dialog.ConfirmDialog/>
     <toasts.ToastList/>
     <tooltips.Tooltips/>
   </main>
@@ -86,11 +88,6 @@ view Tool(label: Str, children: view(), on.press) {
 }
 
 view Desk() {
-  fn start_over() {
-    game.start_over()
-    Window.focus("word")
-  }
-
   <div class="desk">
     <Scales/>
     if game.pan.is_finished() {
@@ -100,9 +97,7 @@ view Desk() {
       <Ledger pan={game.pan}/>
     }
     <footer>
-      <button disabled={game.pan.swirls.is_empty()} on.click={start_over()}>
-        <Icon name={icons.rotate_ccw}/>"Start over"
-      </button>
+      <StartOver/>
       <button on.click={game.open_todays_pan()}><Icon name={icons.sun}/>"Today's pan"</button>
       <button on.click={game.open_new_pan()}><Icon name={icons.shovel}/>"New pan"</button>
     </footer>

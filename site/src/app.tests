@@ -3,7 +3,7 @@ import test_tabs { css, open_blank_tab, role }
 import ./deal { Deal }
 import ./helpers { would_wash }
 import ./lexicon { Lexicon }
-import ./playing { open_pan, pan_label, swirl }
+import ./playing { open_pan, pan_label, start_over, swirl }
 
 with test_tabs
 
@@ -18,7 +18,7 @@ test "each swirl is entered with what it washed away" {
   expect tab.texts(css(".nuggets small")) == ["shares 0", "washed away", "shares 0"]
   expect tab.value("Your word") == "" and tab.is_focused("Your word")
 
-  tab.click("Start over")
+  start_over(tab)
   expect pan_label(tab) == "A pan with 3 golden and 197 gray words"
 }
 

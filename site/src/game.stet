@@ -25,7 +25,7 @@ var default_number = unfinished_default() else number_for_today()
 pub live number: PanNumber = number_in_address() else @default_number
 
 live deal = Deal.numbered(@number, @lexicon)
-live swirls = @saved.value.swirls(@number)
+pub live swirls = @saved.value.swirls(@number)
 pub live pan = Pan.replayed(@deal, @swirls, @lexicon)
 
 pub live rival = @saved.value.rival
@@ -103,9 +103,13 @@ fn play_sound(swirled: Pan, is_off: Bool) {
   Speaker.play_swirl(has_lost_gold, has_won)
 }
 
-pub fn start_over() { save(@pan.after(0)) }
+pub fn start_over(at: PanNumber, agreed: [Text]) {
+  @saved.change(notebook => notebook.erase(at, agreed))
+}
 
 fn save(changed: Pan) {
+  proved require not changed.swirls.is_empty()
+
   (at, against) = (@number, @opponent)
   @saved.change(notebook => notebook.save(at, changed, against))
   set_typed("")

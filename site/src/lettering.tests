@@ -2,7 +2,7 @@ import test_tabs { BrowserTab, css, open_blank_tab, role, wait }
 import ./deal { Deal }
 import ./helpers { would_wash }
 import ./lexicon { Lexicon }
-import ./playing { saved_game }
+import ./playing { saved_game, start_over }
 
 const highlights = ["white", "#00569c", "#c21d00"]
 const thorough_game = ["introduces", "milkshake", "warping", "fellowship", "subatomic"]
@@ -114,7 +114,7 @@ test "starting over takes the rival's name and words off the canvas" {
   tab.click("Watch Pete pan")
   wait(5200ms)
   expect rim() == ("ARISE", "PETE'S PAN · No. 8")
-  tab.click("Start over")
+  start_over(tab)
   for _ in 0..2 {
     expect rim() == ("", "YOUR PAN · No. 8")
     expect_stones([], "")

@@ -1,5 +1,5 @@
 import test_tabs { css }
-import ./playing { open_pan, swirl }
+import ./playing { open_pan, start_over, swirl }
 
 with test_tabs
 
@@ -13,7 +13,7 @@ test "a pan is logged when it's first weighed, and a second try doesn't replace 
 
   swirl(tab, ["noon"])
   expect tab.count(css(".practice")) == 0
-  tab.click("Start over")
+  start_over(tab)
   swirl(tab, ["orients", "audible", "hackers", "placing", "lawsuit"])
   expect tab.texts(css(".practice"))
     == ["The logbook keeps your first weighing of this pan, $65.00."]
@@ -72,7 +72,9 @@ test "no control loses the logbook, or another pan's game" {
   tab.store(:local, "panning-for-words", "\{\"attempts\":{attempts},\"log\":[{entry}]}")
   swirl(tab, ["noon"])
   tab.type("Rival", "ida")
-  for button in ["Turn sound off", "Turn sound on", "Start over", "New pan", "Today's pan"] {
+  for button in [
+    "Turn sound off", "Turn sound on", "Start over", "Erase swirls", "New pan", "Today's pan",
+  ] {
     tab.click(button)
   }
 

@@ -54,6 +54,23 @@ pub fn Notebook.save(edit self, number: PanNumber, yours: Pan, opponent: Opponen
   }
 }
 
+// Another tab may have played since the player agreed, and then nothing is erased.
+pub fn Notebook.erase(edit self, number: PanNumber, agreed: [Text]) {
+  claim if (old self).swirls(number) == agreed {
+    @swirls(number).is_empty()
+  } else {
+    identical(self, old self)
+  }
+
+  claim every other: PanNumber {
+    other == number or @swirls(other) == (old self).swirls(other)
+  }
+
+  claim identical(self, Notebook { ..old self, attempts: @attempts })
+
+  if @swirls(number) == agreed { @set_swirls(number, []) }
+}
+
 fn Notebook.set_swirls(edit self, number: PanNumber, swirls: [Text]) {
   @attempts.retain(attempt => attempt.number != number)
   if not swirls.is_empty() { @attempts.push(Attempt { number, swirls }) }

@@ -22,3 +22,8 @@ pub fn swirl(tab: BrowserTab, words: [Str]) {
 }
 
 pub fn pan_label(tab: BrowserTab) -> Text { tab.name_of(css("#pan")) }
+
+pub fn start_over(tab: BrowserTab) {
+  tab.click("Start over")
+  tab.click("Erase swirls")
+}

@@ -1,5 +1,5 @@
 import test_tabs
-import ./playing { open_pan, swirl }
+import ./playing { open_pan, start_over, swirl }
 
 type Ear {}
 
@@ -26,7 +26,7 @@ test "each swirl sounds once, and tells of lost gold or a win" {
   expect heard() == ["water", "lost gold", "water", "water", "water"]
 
   // This pan passes Pete's at its third swirl, but hasn't won until its fifth.
-  tab.click("Start over")
+  start_over(tab)
   swirl(tab, ["introduces", "milkshake", "warping", "noon", "noon"])
   expect heard()[5..] == ["water", "water", "water", "water", "won"]
 }
@@ -36,13 +36,13 @@ test "nothing sounds while the sound is off, even after a reload or in another t
   (tab, other) = (open_pan(), open_pan())
   tab.click("Turn sound off")
   swirl(tab, ["lucky"])
-  tab.click("Start over")
+  start_over(tab)
   tab.reload()
   swirl(tab, ["introduces", "milkshake"])
   swirl(other, ["warping", "fellowship", "subatomic"])
   expect heard() == []
 
-  tab.click("Start over")
+  start_over(tab)
   tab.click("Turn sound on")
   swirl(tab, ["strong"])
   expect heard() == ["water"]

@@ -1,5 +1,5 @@
 import test_tabs { BrowserTab, css }
-import ./playing { open_pan, pan_label, saved_game, swirl }
+import ./playing { open_pan, pan_label, saved_game, start_over, swirl }
 
 with test_tabs
 
@@ -73,4 +73,24 @@ test "whatever another tab does meanwhile, only the swirls that were agreed to a
       expect tab.value("Rival") == "sal"
     }
   }
+}
+
+test "a tab that missed another's swirl shows it, in place of erasing it" {
+  set_time_limit(120s)
+  tab = open_pan()
+  swirl(tab, ["strong"])
+  tab.store(:local, "panning-for-words", saved_game(["strong", "medial"]), is_heard: false)
+  start_over(tab)
+  expect swirled(tab) == ["strong", "medial"]
+}
+
+test "a weighed pan outlasts two stray presses of Enter, and can be started over" {
+  set_time_limit(120s)
+  tab = open_pan()
+  swirl(tab, ["strong", "noon", "noon", "noon", "noon"])
+  tab.press_in("Start over", "enter")
+  tab.press("enter")
+  expect tab.count(css("dialog")) == 0 and swirled(tab).size == 5
+  start_over(tab)
+  expect swirled(tab) == [] and tab.is_focused("Your word")
 }

@@ -1,5 +1,5 @@
 import test_tabs { BrowserTab, css, role, wait }
-import ./playing { open_pan, pan_label, swirl }
+import ./playing { open_pan, pan_label, start_over, swirl }
 
 with test_tabs
 
@@ -66,7 +66,7 @@ test "none of a rival's words is anywhere on the page before the weighing" {
 
   tab.click("Watch Ida pan")
   wait(2s)
-  tab.click("Start over")
+  start_over(tab)
   expect not idas_game.any(word => mentions(tab, word))
 }
 
@@ -121,6 +121,7 @@ test "picking a swirl, stopping or starting over each ends the replay" {
     tab.click("Watch Pete pan")
     wait(2s)
     tab.click(button)
+    if button == role(:button, "Start over") { tab.click("Erase swirls") }
     wait(4s)
     expect pan_label(tab) == "A pan with {left} gray words"
   }

@@ -1,4 +1,4 @@
-import test_tabs { css }
+import test_tabs { BrowserTab, css }
 import ./playing { open_pan, start_over, swirl }
 
 with test_tabs
@@ -82,4 +82,30 @@ test "no control loses the logbook, or another pan's game" {
   expect tab.texts(css(".ledger b")) == ["strong"]
   tab.click("Logbook")
   expect tab.texts(css("tbody td")) == ["No. 3", "75.0%", "$225.00", "Beat Sal"]
+}
+
+fn open_row(tab: BrowserTab, number: Int) {
+  tab.click("Logbook")
+  tab.click("No. {number}")
+}
+
+test "a logged pan opens against its row's rival, and leaves the choice alone" {
+  set_time_limit(120s)
+  tab = open_pan()
+  swirl(tab, ["introduces", "milkshake", "warping", "noon", "noon"])
+  expect tab.texts(css("h2")) == ["Eureka! You beat Pete by $56.70."]
+  tab.visit("/?pan=9")
+  tab.type("Rival", "ida")
+
+  open_row(tab, 8)
+  expect tab.texts(css("h2")) == ["Eureka! You beat Pete by $56.70."]
+  expect tab.texts(css(".side.rival b")) == ["arise", "crone", "outer", "ailed", "tails"]
+  tab.back()
+  expect tab.address() == "/?pan=9" and tab.value("Rival") == "ida"
+
+  open_row(tab, 8)
+  tab.type("Rival", "sal")
+  expect tab.texts(css("h2")) == ["Eureka! You beat Sal by $2.40."]
+  tab.click("Logbook")
+  expect tab.texts(css("tbody td")) == ["No. 8", "68.9%", "$206.70", "Beat Pete"]
 }

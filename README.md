@@ -21,8 +21,6 @@ It's written in Stet, whose pages are experimental. It has only been tried in Ch
    swirl, and a killed browser can lose a minute of saves. A notebook that can't be read is set
    aside whole, with no notice. A record for each pan would limit all three, but saved games would
    have to be moved.
-6. **Should a weighed pan keep its rival?** It's shown against whoever is chosen now, so a row that
-   says "Beat Pete" can open on "Ida wins".
 7. **Must every rival be beatable?** Ida cleans pan 949 completely, so a tie is the best there.
 
 ## Playing
@@ -48,6 +46,10 @@ It's written in Stet, whose pages are experimental. It has only been tried in Ch
 - A pan can be started over, but the logbook keeps only its first weighing.
 - "Start over" asks first. If the pan or its swirls change meanwhile, by Back or in another tab, the
   question goes and nothing is erased.
+- A pan that's finished and logged opens against its row's rival, and opening it leaves the choice
+  of rival alone. Picking a rival there shows their score and swirls, and becomes the choice. An
+  unfinished pan uses the choice. One that has just been weighed stays against the rival who was
+  played, until it's opened again or another is picked in that tab.
 - An address with no number opens today's pan. Past midnight, an open game stays until "Today's pan"
   is pressed, and Back returns to it. A reload keeps it only if it's partway through.
 - No hint or suggestion is one of the crude words in site/src/crude.stet. They still count when

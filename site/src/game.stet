@@ -1,5 +1,6 @@
 // The state of the game, and the moves that change it. The address says which pan is in play, and
 // the notebook has its swirls.
+import browser
 import locale
 import router
 import storage
@@ -28,7 +29,10 @@ live deal = Deal.numbered(@number, @lexicon)
 pub live swirls = @saved.value.swirls(@number)
 pub live pan = Pan.replayed(@deal, @swirls, @lexicon)
 
-pub live rival = @saved.value.rival
+// An unfinished pan follows the choice of rival, and a weighed one keeps its own while it's open.
+live chosen_rival = @saved.value.rival
+var kept_rival: Rival? = none
+pub live rival = if @pan.is_finished() { @kept_rival else @chosen_rival } else { @chosen_rival }
 pub live opponent = Opponent(@rival, @deal, @lexicon)
 
 // This is none until the player's pan has been weighed.
@@ -50,6 +54,26 @@ task clear_the_field {
   restart on @pan
 
   set_typed("")
+}
+
+task open_against_the_logged_rival {
+  restart on router.url, @first_weighing
+
+  @kept_rival = if @pan.is_finished() { @first_weighing?.rival } else { none }
+}
+
+// A second try has no row of its own to say who was played.
+task keep_the_rival_played {
+  restart on @pan.is_finished()
+
+  @kept_rival = if @pan.is_finished() { @rival } else { none }
+}
+
+// Back may bring the page out of the browser's cache just as it was left, or end at its address.
+task hear_of_returns {
+  window.on_pageshow(event => if event.persisted { reopen() })
+  window.on_popstate(_ => reopen())
+  await until false
 }
 
 task remember_the_default { @last_default.set(@default_number) }
@@ -115,11 +139,20 @@ fn save(changed: Pan) {
   set_typed("")
 }
 
-pub fn choose_rival(chosen: Rival) { @saved.change(notebook => notebook.rival = chosen) }
+pub fn choose_rival(chosen: Rival) {
+  @saved.change(notebook => notebook.rival = chosen)
+  if @pan.is_finished() { @kept_rival = chosen }
+}
 
 pub fn set_muted(is_off: Bool) { @saved.change(notebook => notebook.is_muted = is_off) }
 
-pub fn open_todays_pan() { router.push("?pan={number_for_today()}") }
+// Opens the pan afresh, which a link to the present address wouldn't do.
+pub fn reopen() { open_against_the_logged_rival.restart() }
+
+pub fn open_todays_pan() {
+  router.push("?pan={number_for_today()}")
+  reopen()
+}
 
 // Any pan may come next, except this one.
 pub fn open_new_pan() {

@@ -35,6 +35,11 @@ pub view Logbook(on.close) {
   ]
   live table = data_table.table(@rows, row => "{row.number}", @columns, is_paged: false)
 
+  fn open(number: Int) {
+    if number == game.number { game.reopen() }
+    on.close()
+  }
+
   <dialog.Dialog class="wide" aria-label="Logbook" on.close={on.close()}>
     <header>
       <h2>"Logbook"</h2>
@@ -52,7 +57,7 @@ pub view Logbook(on.close) {
     >
       view cell(row, field) {
         match field {
-          "number" => <a href="?pan={row.number}" on.click={on.close()}>"No. {row.number}"</a>
+          "number" => <a href="?pan={row.number}" on.click={open(row.number)}>"No. {row.number}"</a>
           "purity" => "{percent(row.purity)}"
           "cents" => "{dollars(row.cents)}"
           else => "{row.result}"

@@ -1,0 +1,45 @@
+#!/usr/bin/env node
+// Chromium keeps a page alive when its tab loads another, and Back then shows it just as it was
+// left. A page test loads it afresh.
+import { withTab } from "./support/chromium.mjs";
+
+await withTab(async (tab) => {
+  const isAgainst = (rival) =>
+    tab.until((name) => document.querySelector(".scales select").value === name, rival);
+
+  const pick = (rival) =>
+    tab.run((name) => {
+      const select = document.querySelector(".scales select");
+      select.value = name;
+      select.dispatchEvent(new Event("change", { bubbles: true }));
+    }, rival);
+
+  async function leaveAndComeBack(meanwhile) {
+    await tab.run(() => (window.wasKept = true));
+    await tab.openPan(9);
+    await meanwhile();
+    await tab.run(() => history.back());
+    await tab.showsPan(8);
+    if (!(await tab.run(() => window.wasKept))) console.error("note: Back loaded the page afresh");
+  }
+
+  // An unfinished pan follows a choice that was made while it was away.
+  await tab.openPan(8);
+  await tab.swirl("introduces");
+  await leaveAndComeBack(() => pick("ida"));
+  await isAgainst("ida");
+
+  // A logged one opens against its row's rival.
+  for (let turn = 1; turn < 5; turn++) await tab.swirl("noon");
+  await pick("sal");
+  await isAgainst("sal");
+  await leaveAndComeBack(() => isAgainst("sal"));
+  await isAgainst("ida");
+
+  // The question that "Start over" asked has gone, and the swirls haven't.
+  await tab.click("Start over");
+  await tab.until(() => document.querySelector("dialog"));
+  await leaveAndComeBack(() => {});
+  await tab.until(() => !document.querySelector("dialog"));
+  await tab.until(() => document.querySelectorAll(".side.player b").length === 5);
+});

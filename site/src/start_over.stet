@@ -1,4 +1,5 @@
 // "Start over", and the question that it asks first.
+import browser
 import icons { Icon }
 import widgets/dialog
 import ./game
@@ -30,4 +31,10 @@ task take_down_old_question {
   restart on game.number, game.swirls
 
   ask_to_start_over.stop()
+}
+
+// The browser may keep a page that's been left, and show it again just as it was.
+task take_down_question_on_leaving {
+  window.on_pagehide(_ => ask_to_start_over.stop())
+  await until false
 }

@@ -1,0 +1,1 @@
+// The notice that saved games couldn't be read.

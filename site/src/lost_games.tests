@@ -1,5 +1,5 @@
 import test_tabs { BrowserTab, css, open_blank_tab, wait }
-import ./playing { pan_label, swirl }
+import ./playing { open_pan, pan_label, saved_game, start_over, swirl }
 
 with test_tabs
 
@@ -39,4 +39,55 @@ test "a first visit shows no notice, and nor does the next" {
   expect tab.count(css(".toast")) == 0
   tab.reload()
   expect tab.count(css(".toast")) == 0
+}
+
+// A tab that was frozen first meets the text as it saves over it.
+test "however the text is met and whatever saves over it, it's kept, and the player is told" {
+  set_time_limit(300s)
+  arrival = each("at load", "heard", "missed")
+  tab = open_with(none)
+  for (text, control) in [
+    (unreadable, "Swirl"),
+    ("", "Rival"),
+    (`{"rival":"zed"}`, "Turn sound off"),
+    (`{"attempts":[{"number":0,"swirls":["cat"]}]}`, "Start over"),
+  ] {
+    tab.store(:local, key, saved_game(["strong"]))
+    tab.store(:local, key, text, is_heard: arrival == "heard")
+    if arrival == "at load" { tab.reload() }
+    expect (text, notices(tab)) == (text, if arrival == "missed" { 0 } else { 1 })
+    match control {
+      "Swirl" => swirl(tab, ["noon"])
+      "Rival" => tab.type(control, "ida")
+      "Start over" => if arrival == "missed" { start_over(tab) }
+      else => tab.click(control)
+    }
+
+    expect (text, notices(tab)) == (text, 1)
+    tab.reload()
+    expect (text, notices(tab)) == (text, 1)
+    tab.click("Dismiss")
+    tab.reload()
+    expect (text, notices(tab), tab.stored(:local, "{key}.unread")) == (text, 0, some(text))
+  }
+}
+
+test "the notice is in every tab, until it's dismissed in one" {
+  set_time_limit(120s)
+  (tab, other) = (open_with(unreadable), open_pan("/?pan=9"))
+  swirl(tab, ["strong"])
+  expect notices(tab) == 1 and notices(other) == 1
+  other.click("Dismiss")
+  expect notices(tab) == 0 and notices(other) == 0
+  expect tab.texts(css(".ledger b")) == ["strong"]
+}
+
+test "with no room to save, the notice can still be dismissed, and the text isn't lost" {
+  set_time_limit(120s)
+  tab = open_with(unreadable)
+  tab.set_storage_full(true)
+  tab.click("Dismiss")
+  swirl(tab, ["strong", "medial"])
+  expect notices(tab) == 0 and tab.texts(css(".ledger b")) == ["strong", "medial"]
+  expect tab.stored(:local, key) == unreadable
 }

@@ -54,6 +54,9 @@ It's written in Stet, whose pages are experimental. It has only been tried in Ch
   is pressed, and Back returns to it. A reload keeps it only if it's partway through.
 - No hint or suggestion is one of the crude words in site/src/crude.stet. They still count when
   they're typed in full. A rival may swirl one of the milder ones, since their swirls never change.
+- Saved games that can't be read are set aside whole, and play goes on. A notice says so in every
+  tab until it's dismissed, even after a reload. At the next save, the text is moved to the key
+  "panning-for-words.unread", and any later ones to "panning-for-words.unread.2" and so on.
 - The list has about 42,000 words in American spelling. It was written for this game and isn't
   complete, so it still lacks some real words, and its regular endings make a few odd ones. The
   rivals know only the 37,000 that it began with.

@@ -8,6 +8,7 @@ import tasks
 import time
 import ./deal { Deal, PanNumber, another_number, last_number }
 import ./lexicon { Lexicon }
+import ./lost_games { lost_games_notice }
 import ./notebook { Notebook, pan_of_the_day }
 import ./opponent { Opponent }
 import ./pan { Pan, swirls_allowed }
@@ -17,6 +18,7 @@ import ./word { Word }
 
 pub var lexicon = Lexicon.built_in()
 live saved = storage.slot("panning-for-words", Notebook {})
+live notice = lost_games_notice(@saved.is_unreadable)
 
 // This is the pan for an address that names none. It doesn't change at midnight, since Back has to
 // find the game that was left there.
@@ -128,23 +130,30 @@ fn play_sound(swirled: Pan, is_off: Bool) {
 }
 
 pub fn start_over(at: PanNumber, agreed: [Text]) {
-  @saved.change(notebook => notebook.erase(at, agreed))
+  change_notebook(notebook => notebook.erase(at, agreed))
 }
 
 fn save(changed: Pan) {
   proved require not changed.swirls.is_empty()
 
   (at, against) = (@number, @opponent)
-  @saved.change(notebook => notebook.save(at, changed, against))
+  change_notebook(notebook => notebook.save(at, changed, against))
   set_typed("")
 }
 
+// Every save comes through here, since a tab that was frozen may not have heard of unreadable text.
+fn change_notebook(make_change: pure fn(edit Notebook)) {
+  @saved.read_again()
+  if @saved.is_unreadable { @notice.before_saving_over() }
+  @saved.change(make_change)
+}
+
 pub fn choose_rival(chosen: Rival) {
-  @saved.change(notebook => notebook.rival = chosen)
+  change_notebook(notebook => notebook.rival = chosen)
   if @pan.is_finished() { @kept_rival = chosen }
 }
 
-pub fn set_muted(is_off: Bool) { @saved.change(notebook => notebook.is_muted = is_off) }
+pub fn set_muted(is_off: Bool) { change_notebook(notebook => notebook.is_muted = is_off) }
 
 // Opens the pan afresh, which a link to the present address wouldn't do.
 pub fn reopen() { open_against_the_logged_rival.restart() }

@@ -18,6 +18,11 @@ fn notices(tab: BrowserTab) -> Int {
   tab.count(css(".toast"), showing: "Your saved games couldn't be read, and have been set aside.")
 }
 
+// Each text that's set aside gets a key of its own.
+fn is_kept(tab: BrowserTab, text: Str) -> Bool {
+  tab.stored_keys(:local).any(name => tab.stored(:local, name) == text)
+}
+
 test "the player is told of saved games that can't be read, and plays on" {
   set_time_limit(120s)
   tab = open_with(unreadable)
@@ -68,8 +73,32 @@ test "however the text is met and whatever saves over it, it's kept, and the pla
     expect (text, notices(tab)) == (text, 1)
     tab.click("Dismiss")
     tab.reload()
-    expect (text, notices(tab), tab.stored(:local, "{key}.unread")) == (text, 0, some(text))
+    expect (text, notices(tab), is_kept(tab, text)) == (text, 0, true)
   }
+}
+
+test "a notice that's dismissed stays away, even if nothing is saved" {
+  set_time_limit(120s)
+  tab = open_with(unreadable)
+  tab.reload()
+  expect notices(tab) == 1
+  tab.click("OK")
+  tab.reload()
+  expect notices(tab) == 0 and is_kept(tab, unreadable)
+}
+
+test "hints, dialogs and other pans don't take the notice down" {
+  set_time_limit(120s)
+  tab = open_with(unreadable)
+  for row in 1..=4 {
+    tab.click("List the words")
+    tab.click(css("dialog li:nth-child({row}) button"))
+  }
+
+  tab.click("Logbook")
+  tab.press("escape")
+  tab.click("New pan")
+  expect notices(tab) == 1
 }
 
 test "the notice is in every tab, until it's dismissed in one" {

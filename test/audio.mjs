@@ -40,4 +40,37 @@ await withTab(async (tab) => {
   await tab.run(() => new Promise((resolve) => setTimeout(resolve, 500)));
   assert.deepEqual(await tab.run(() => [audio.state, swirlsSounded]), ["suspended", 2]);
   await tab.click("Turn sound on");
+
+  // Safari calls it "interrupted" during a call, and a browser may also close it for good.
+  await tab.run(() => {
+    const { resume } = AudioContext.prototype;
+    Object.defineProperty(audio, "state", { value: "interrupted", configurable: true });
+    audio.resume = () => resume.call(audio).then(() => delete audio.state);
+  });
+  await swirlAloud();
+  await tab.run(() => audio.close());
+  await swirlAloud();
+
+  // However the browser refuses, the swirl counts, no error is shown, and its sound isn't saved up
+  // to be played with the next one's.
+  await tab.openPan(9);
+  await swirlAloud();
+  for (const refusal of ["rejects", "throws", "never answers"]) {
+    await tab.run((how) => {
+      audio.resume = () => {
+        const error = new DOMException("The player is on a call.", "NotAllowedError");
+        if (how === "throws") throw error;
+        return how === "rejects" ? Promise.reject(error) : new Promise(() => {});
+      };
+
+      return audio.suspend();
+    }, refusal);
+    await tab.swirl("noon");
+  }
+
+  assert.equal(await tab.run(() => swirlsSounded), 1);
+  const notices = () => [...document.querySelectorAll("[role=alert]")].map((it) => it.innerText);
+  assert.equal((await tab.run(notices)).join(""), "");
+  await tab.run(() => delete audio.resume);
+  await swirlAloud();
 });

@@ -115,7 +115,7 @@ pub fn swirl_draft() {
 
 // If the browser can't make the sound, the game goes on without it.
 action try_sound(swirled: Pan) {
-  overlap if running
+  restart if running
 
   await tasks.isolated(() => play_sound(swirled, @is_muted)) catch _ { return }
 }
@@ -126,7 +126,7 @@ fn play_sound(swirled: Pan, is_off: Bool) {
   if is_off { return }
   has_lost_gold = swirled.gold() != swirled.after(swirled.swirls.size - 1).gold()
   has_won = swirled.is_finished() and swirled.assay().against(@opponent.assay()) == :won
-  Speaker.play_swirl(has_lost_gold, has_won)
+  _ = await Speaker.play_swirl(has_lost_gold, has_won)
 }
 
 pub fn start_over(at: PanNumber, agreed: [Text]) {

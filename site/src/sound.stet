@@ -7,20 +7,31 @@ const swirl_seconds = 1.6
 // A browser allows sound only after a click or a key press, so this is made for the first swirl.
 var audio: AudioContext? = none
 
-// Every sound goes through this port, so that a test can hear it.
+// Every sound goes through this port, so that a test can hear it. A browser may not answer until a
+// phone call has ended, and by then the swirl is long over.
 pub port Speaker {
-  play_swirl(has_lost_gold: Bool, has_won: Bool) keeps
+  play_swirl(has_lost_gold: Bool, has_won: Bool) keeps within 3s
 }
 
 pub data WebAudio {}
 
 pub WebAudio is Speaker {
-  fn play_swirl(self, has_lost_gold: Bool, has_won: Bool) { play(has_lost_gold, has_won) }
+  fn play_swirl(self, has_lost_gold: Bool, has_won: Bool) -> Speaker.play_swirl {
+    await play(has_lost_gold, has_won)
+    :ok
+  }
 }
 
 fn play(has_lost_gold: Bool, has_won: Bool) {
-  if @audio is none and window.supports("AudioContext") { @audio = AudioContext() }
-  context = @audio else return
+  if not window.supports("AudioContext") { return }
+  if @audio is none or @audio?.state == :closed { @audio = AudioContext() }
+  context = copy (@audio else return)
+
+  // Its clock stands still while it's suspended, so a sound that was started now would be saved up.
+  if context.state != :running {
+    await context.resume() catch _ { return }
+  }
+
   slosh(context)
   if has_lost_gold { ring(context, [330.0, 247.0, 165.0], 0.5) }
   if has_won { ring(context, [523.25, 659.25, 783.99, 1046.5], 1.3) }

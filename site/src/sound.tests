@@ -4,7 +4,7 @@ import ./playing { open_pan, start_over, swirl }
 type Ear {}
 
 Ear is Speaker {
-  fn play_swirl(self, _has_lost_gold: Bool, _has_won: Bool) {}
+  fn play_swirl(self, _has_lost_gold: Bool, _has_won: Bool) -> Speaker.play_swirl { :ok }
 }
 
 with test_tabs, Speaker = Ear {}

@@ -1,7 +1,8 @@
 // Opens the built site in Chromium, for what a page test can't reach: its audio, and the cache that
 // Back uses.
 import { spawn } from "node:child_process";
-import { existsSync, mkdtempSync, readFileSync, rmSync, writeFileSync } from "node:fs";
+import { existsSync, mkdtempSync, readFileSync, writeFileSync } from "node:fs";
+import { rm } from "node:fs/promises";
 import { createServer } from "node:http";
 import { tmpdir } from "node:os";
 import { delimiter, extname, join } from "node:path";
@@ -102,7 +103,9 @@ export async function withTab(steps) {
   const profile = mkdtempSync(join(tmpdir(), "panning-"));
   const flags = ["--headless", "--no-sandbox", "--mute-audio", "--remote-debugging-pipe"];
   const browser = spawn(program, [...flags, `--user-data-dir=${profile}`], {
+    env: { ...process.env, TMPDIR: profile },
     stdio: ["ignore", "ignore", "ignore", "pipe", "pipe"],
+    detached: true,
   });
   const exited = new Promise((resolve) => browser.on("exit", resolve));
   try {
@@ -112,10 +115,11 @@ export async function withTab(steps) {
     await send("Page.enable", {}, sessionId);
     await steps(tabOf((method, params) => send(method, params, sessionId)));
   } finally {
-    browser.kill();
+    // Its helpers go with it, or they would still be writing to the profile as it's removed.
+    process.kill(-browser.pid, "SIGKILL");
     await exited;
     server.closeAllConnections();
     server.close();
-    rmSync(profile, { recursive: true, force: true, maxRetries: 10 });
+    await rm(profile, { recursive: true, force: true, maxRetries: 10 });
   }
 }

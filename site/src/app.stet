@@ -9,6 +9,7 @@ import ./hints { WordList }
 import ./ledger { Ledger }
 import ./lettering { Ink, Lettering }
 import ./logbook { Logbook }
+import ./notebook
 import ./pan_canvas { PanCanvas }
 import ./replay
 import ./river { River }
@@ -28,7 +29,7 @@ claim never uses Speaker except [game.play_sound]
 claim before Speaker.play_swirl(_, _) { game.save returned _ }
 
 // Swirls are only erased once the player has agreed to it.
-claim before game.start_over(_, _) { dialog.confirm returned true }
+claim before notebook.Notebook.erase(_, _, _) { dialog.confirm returned true }
 
 type Sheet = help | words | logbook
 

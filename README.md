@@ -10,19 +10,6 @@ It's written in Stet, whose pages are experimental. It has only been tried in Ch
     stet test --scripts # the page tests need Chromium
     stet release        # writes the site to site/dist
 
-## Questions for the owner
-
-1. **Should purity alone decide who wins?** Please settle this before a release. The brief weighs a
-   pan for purity, but the game compares money. So one clean nugget, at 100%, loses to three at 50%.
-   By purity alone, it could pay to wash away two nuggets.
-4. **Should the logbook list unfinished pans?** They're saved, but once the tab is closed, only
-   today's can be found without its number.
-5. **Is the browser's simple storage enough?** Two tabs that save at the same moment can lose a
-   swirl, and a killed browser can lose a minute of saves. A notebook that can't be read is set
-   aside whole, with no notice. A record for each pan would limit all three, but saved games would
-   have to be moved.
-7. **Must every rival be beatable?** Ida cleans pan 949 completely, so a tie is the best there.
-
 ## Playing
 
 - **Type a word, and look before you swirl.** Gravel that would go turns blue, and gold that would
@@ -40,10 +27,12 @@ It's written in Stet, whose pages are experimental. It has only been tried in Ch
 
 - Purity is the gold's share of the weight, where a nugget weighs as much as 20 gray words. By
   purity alone, one clean nugget would beat three, so the score is money: each nugget pays $1 for
-  each percent.
+  each percent. Money decides who wins, so one nugget at 100% loses to three at 50%.
+- A rival needn't be beatable on every pan. Ida cleans pan 949, so a tie is the best there.
 - A word that isn't listed is refused, and costs no swirl. A listed one always counts, even if it
   washes nothing or has been used before.
 - A pan can be started over, but the logbook keeps only its first weighing.
+- The logbook doesn't list unfinished pans. They're saved, and open again by their number.
 - "Start over" asks first. If the pan or its swirls change meanwhile, by Back or in another tab, the
   question goes and nothing is erased.
 - A pan that's finished and logged opens against its row's rival, and opening it leaves the choice
@@ -54,9 +43,14 @@ It's written in Stet, whose pages are experimental. It has only been tried in Ch
   is pressed, and Back returns to it. A reload keeps it only if it's partway through.
 - No hint or suggestion is one of the crude words in site/src/crude.stet. They still count when
   they're typed in full. A rival may swirl one of the milder ones, since their swirls never change.
+- Games are kept in the browser's simple storage, which has no lock. So two tabs that save at almost
+  the same moment can lose a swirl, even on different pans. A browser that's killed can lose a
+  minute of saves.
 - Saved games that can't be read are set aside whole, and play goes on. A notice says so in every
   tab until it's dismissed, even after a reload. At the next save, the text is moved to the key
   "panning-for-words.unread", and any later ones to "panning-for-words.unread.2" and so on.
+- If the browser has stopped the audio, the next swirl starts it again, unless the sound is off. If
+  the browser refuses, or takes over three seconds, that swirl is silent, and still counts.
 - The list has about 42,000 words in American spelling. It was written for this game and isn't
   complete, so it still lacks some real words, and its regular endings make a few odd ones. The
   rivals know only the 37,000 that it began with.
@@ -68,7 +62,10 @@ These are proved, by `stet prove`:
 - A swirl washes a word away exactly when they share at least three different letters. What's left
   in a pan is just the words that no swirl washed, by the same rule for gold and for gravel.
 - A pan that's dealt has three golden words and 197 gray ones. For each gray one there's a listed
-  word that washes it away and spares all three.
+  word that washes it away and spares all three, which is its hint.
+- No hint in a deal, and no suggestion, is on the list of crude words. That list has the six that
+  the owner named, and the rest are a matter of judgment.
+- Hints and rivals' swirls all come from the original list, and every word on it can be swirled.
 - A swirl is accepted exactly when it's listed and fewer than five have been made. One that's
   refused changes nothing. A saved game comes back as its first five listed swirls, in their order.
 - A forecast comes true: the swirl takes that many gray words, and just the nuggets that it names.
@@ -85,6 +82,10 @@ These are proved, by `stet prove`:
 - Saving a pan keeps its swirls, and leaves every other pan's alone. Its first weighing is logged
   with both scores and the rival who was played. A save changes the logbook in no other way. Looking
   a pan up in the logbook finds an entry of its own, if it has one.
+- Erasing empties a pan only if it has just the swirls that were named, and otherwise changes
+  nothing. It never touches another pan, the logbook or the settings. The page only erases after a
+  yes to a question, and never saves a pan with no swirls. The first of those rests on Stet's
+  experimental model of a page.
 - The number that's picked for "New pan" is never the one that it started from.
 - Only one function asks for a sound, and it asks for none when it's told that the sound is off.
   It's only asked for after the call that saves the swirl. Both rest on Stet's experimental model of
@@ -108,16 +109,24 @@ These are only tested:
   word may happen to be one that a rival plays.
 - That a hint goes when its pan does, and that the page's keys edit the field as real ones do.
 - That the keys, the dialogs' titles and the weighing's focus are in sight on seven sizes of screen.
+- That "Start over" erases the swirls that it asked about and no others, whatever another tab does
+  meanwhile, and that its question goes when the pan changes.
+- Which rival a pan is shown against. Drawn sessions in two tabs are compared with a plain model,
+  and test/back_cache.mjs tries a page that Chromium kept alive for Back.
+- That unreadable saves are kept, and that their notice stays until it's dismissed.
 - That changing the rival or the sound leaves the logbook and other games alone.
 - That a number always deals the same pan, of 200 different listed words. test/every_deal.stet holds
-  all 9,999 to what was published, and a test does the same for the word list.
-- That every rival can play every pan. `stet run --release slow/every_pan.stet` tries them all, in
-  about a minute, and isn't part of `stet test`.
+  all 9,999 to what was published, with every hint that wasn't crude. A test does the same for the
+  original word list, and another adds 5,000 made-up words and finds three pans unchanged.
+- That every rival can play every pan, and makes the swirls that were published.
+  test/rival_swirls.stet tries every tenth pan. `stet run --release slow/every_pan.stet` tries them
+  all, in about a minute, and isn't part of `stet test`.
+- That four regular families of adverbs and nouns are listed. No test can say what else is missing.
 - That today's pan follows the player's own date, and that an unfinished game outlasts midnight.
-- Which sound each swirl asks for, and that none is asked for while the sound is off. No test
-  listens to the sound itself, or makes it fail.
-- That tabs share a pan's swirls, even if one was frozen while another played. Two that save within
-  a few milliseconds can still lose a swirl, since the browser has no lock.
+- Which sound each swirl asks for, and that none is asked for while the sound is off. test/audio.mjs
+  has Chromium stop the audio and refuse to resume it, and fakes Safari's "interrupted". No test
+  listens to the sound itself.
+- That tabs share a pan's swirls, even if one was frozen while another played.
 - The exact sum in dollars, the rivals' choice of words, the word endings, the layout of the stones,
   their motion, and the browser's storage.
 
@@ -127,19 +136,19 @@ All of it is in site/src.
 
 | Part | Files |
 |-|-|
-| The rules, with their claims | word, lexicon, deal, pan, assay, rival, opponent, notebook |
+| The rules, with their claims | word, lexicon, crude, deal, pan, assay, rival, opponent, notebook |
 | The word lists | words/, with inflection for their endings |
 | Where the stones lie, and how they move | stone, heap, motion |
-| The state | game, replay |
+| The state | game, replay, lost_games |
 | The canvases | pan_canvas, paint_pan, paint_stone, lettering, river |
-| The rest of the page | app, scales, swirl_form, keyboard, ledger, weighing, hints, logbook, help, wording, sound |
+| The rest of the page | app, scales, swirl_form, keyboard, ledger, weighing, hints, logbook, start_over, help, wording, sound |
 
 **To add a word,** put it in site/src/words/added: in nouns.txt or verbs.txt if its endings are
 regular, and otherwise in others.txt, with each form written out. It must be 3 to 18 small letters.
 The player can then swirl it, and it may be suggested. No deal, hint or rival changes, since those
 use only the original lists, which are directly in words/. Leave those alone, and remove no word, or
 saved games and shared links would change their meaning. `stet test --scripts` fails if the original
-lists change.
+lists change. If a new word is crude, put it in crude.stet too.
 
 The page uses Stet's look, icons, dialog, toasts, tooltips, combobox and data table. The lists of
 five swirls don't use the data table, since they're steps in a fixed order, with nothing to sort.

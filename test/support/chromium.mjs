@@ -1,6 +1,7 @@
 // Opens the built site in Chromium, for what a page test can't reach: its audio, and the cache that
 // Back uses.
 import { spawn } from "node:child_process";
+import { once } from "node:events";
 import { existsSync, mkdtempSync, readFileSync, writeFileSync } from "node:fs";
 import { rm } from "node:fs/promises";
 import { createServer } from "node:http";
@@ -8,7 +9,7 @@ import { tmpdir } from "node:os";
 import { delimiter, extname, join } from "node:path";
 import { setTimeout as sleep } from "node:timers/promises";
 
-const { CHROME, CHROME_PATH, PATH, PORT, SITE, SKIP_FILE, URL: origin } = process.env;
+const { CHROME, CHROME_PATH, PATH, SITE, SKIP_FILE } = process.env;
 const patience = 60_000;
 const types = { ".html": "text/html", ".js": "text/javascript", ".css": "text/css" };
 
@@ -19,7 +20,7 @@ function findChromium() {
 }
 
 function serve(request, response) {
-  const path = new URL(request.url, origin).pathname;
+  const path = request.url.split("?")[0];
   const file = join(SITE, path === "/" ? "index.html" : path);
   if (!existsSync(file)) return response.writeHead(404).end();
   response.writeHead(200, { "content-type": types[extname(file)] ?? "application/octet-stream" });
@@ -46,7 +47,7 @@ function connect(browser) {
     });
 }
 
-function tabOf(send) {
+function tabOf(origin, send) {
   const tab = {
     // Calls `code` in the page. It counts as a gesture of the player's.
     async run(code, ...args) {
@@ -99,7 +100,9 @@ export async function withTab(steps) {
   const program = findChromium();
   if (!program) return writeFileSync(SKIP_FILE, "Chromium wasn't found.");
 
-  const server = createServer(serve).listen(PORT, "127.0.0.1");
+  const server = createServer(serve).listen(0, "127.0.0.1");
+  await once(server, "listening");
+  const origin = `http://127.0.0.1:${server.address().port}`;
   const profile = mkdtempSync(join(tmpdir(), "panning-"));
   const flags = ["--headless", "--no-sandbox", "--mute-audio", "--remote-debugging-pipe"];
   const browser = spawn(program, [...flags, `--user-data-dir=${profile}`], {
@@ -107,13 +110,13 @@ export async function withTab(steps) {
     stdio: ["ignore", "ignore", "ignore", "pipe", "pipe"],
     detached: true,
   });
-  const exited = new Promise((resolve) => browser.on("exit", resolve));
+  const exited = once(browser, "exit");
   try {
     const send = connect(browser);
     const { targetId } = await send("Target.createTarget", { url: "about:blank" });
     const { sessionId } = await send("Target.attachToTarget", { targetId, flatten: true });
     await send("Page.enable", {}, sessionId);
-    await steps(tabOf((method, params) => send(method, params, sessionId)));
+    await steps(tabOf(origin, (method, params) => send(method, params, sessionId)));
   } finally {
     // Its helpers go with it, or they would still be writing to the profile as it's removed.
     process.kill(-browser.pid, "SIGKILL");

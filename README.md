@@ -18,10 +18,36 @@ It's written in Stet, whose pages are experimental. It has only been tried in Ch
   letter, and a red key would cost you a nugget.
 - **Click a gray word** for a swirl that removes it and spares the gold. "List the words" gives the
   same hints without a pointer.
+- **Ask the assayer** when you're stuck. He sells the best word for your pan at $20, up to three
+  times. After the weighing, his report sets the best word beside each of yours, and you can retry
+  from any of them.
 - **Pick a rival.** Pete knows words of up to five letters, Sal up to seven, and Ida of any length.
   You see their score from the start, and can watch their swirls once you've made yours.
 - **There's a pan for each day,** and 9,999 in all. `?pan=8` opens the same one for everybody.
   Games and a logbook are kept in the browser.
+
+## The assayer
+
+- **The best word** for a pan as it stands is the listed word, added ones included, that washes the
+  most gray words, spares every nugget still there, and isn't crude. Ties go to the shorter, then to
+  the first in the alphabet. There's none if no gold is left, or if no such word washes anything.
+- **A tip** is the best word, passing over all three rivals' swirls on that pan. He first says only
+  how many gray words it washes. His offer goes if the pan, its swirls or its tips change, and a
+  frozen tab that missed such a change is sold nothing.
+- A bought tip goes in the field, and isn't swirled. It stays on show during play, and is free from
+  then on, whether it's picked or he gives it again. Otherwise, with three bought or no word to
+  give, he says so and charges nothing.
+- **The pay** is the pan's worth less $20 for each tip, used or not, and never below $0.00. It's the
+  money on the scales, in the logbook and in the copied result, and it decides the verdict and the
+  winning sound. A row and a copied result give the number of tips, if any, but never their words.
+- Tips belong to their pan, and tabs share them. They and their fees outlast a reload and, until the
+  pan is logged, "Start over". A pan with a tip counts as partway through, even with no swirls.
+- **Practice** begins when any swirl of a logged pan is erased. The old tips and fees go, and from
+  then on a tip goes straight into the field, free, unlimited and not kept. The row never changes.
+- **The report** on a weighed pan sets each swirl beside the best word for the pan just before it,
+  which may be a rival's. It says "Nothing to gain" if there was none, or "Best" if the swirl lost
+  no gold and washed at least as many. It closes if the pan or its swirls change.
+- "Retry from here" asks first, as "Start over" does, and keeps only the swirls before its row.
 
 ## What the brief left open
 

@@ -1,5 +1,7 @@
+import ./crude { is_crude }
 import ./deal { Deal }
 import ./lexicon { Lexicon }
+import ./pan { Pan }
 import ./word { Word }
 
 // The washing rule once more, written slowly and plainly, for the tests to check the game against.
@@ -10,6 +12,20 @@ pub fn would_wash(swirl: Str, word: Str) -> Bool {
   }
 
   shared.size >= 3
+}
+
+// The best word and its count, from the ticket's words.
+pub fn plain_best_word(pan: Pan, lexicon: Lexicon, passed_over: [Text]) -> (Text, Int)? {
+  (gold, gravel) = (pan.gold(), pan.gravel())
+  var best = "", most = 0
+  for text in lexicon.words.map(word => word.text).sorted() {
+    if gold.any(nugget => would_wash(text, nugget.text)) { continue }
+    if is_crude(text) or passed_over.has(text) { continue }
+    washed = gravel.count(word => would_wash(text, word.text))
+    if washed > most or (washed == most and text.size < best.size) { (best, most) = (text, washed) }
+  }
+
+  if gold.is_empty() or most == 0 { none } else { (best, most) }
 }
 
 // A pan that's easy to follow by hand. Its gold is "heart", "coin" and "ruby", and its gravel is

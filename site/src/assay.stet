@@ -1,4 +1,4 @@
-// Weighing a pan, and what it's worth.
+// Weighing a pan, what it's worth, and what it pays.
 import json { Json }
 
 // A golden word weighs as much as this many gray ones.
@@ -45,9 +45,29 @@ pub proof fn better_pan_never_pays_less(better: Assay, worse: Assay) {
   claim better.cents() >= worse.cents()
 }
 
+pub const tip_cents = 20_00
+pub const tips_allowed = 3
+pub type TipCount = Int where 0 <= it <= tips_allowed
+
+// What the player takes home: the pan's worth, less the assayer's fees.
+pub data Pay { assay: Assay, tips: TipCount }
+
+pub fn Pay.fees(self) -> Int { @tips * tip_cents }
+
+pub fn Pay.cents(self) -> Int {
+  claim result == max(@assay.cents() - 20_00 * @tips, 0)
+
+  // Nobody ends in debt or gains by a fee, and a game without tips pays all that it's worth.
+  claim 0 <= result <= @assay.cents()
+  claim if @tips == 0 { result == @assay.cents() }
+
+  max(@assay.cents() - @fees(), 0)
+}
+
 pub type Verdict = won | tied | lost
 
-pub fn Assay.against(self, rival: Assay) -> Verdict {
+// A rival buys no tips.
+pub fn Pay.against(self, rival: Assay) -> Verdict {
   claim (result == :won) == (@cents() > rival.cents())
   claim (result == :lost) == (@cents() < rival.cents())
 

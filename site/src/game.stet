@@ -1,11 +1,12 @@
 // The state of the game, and the moves that change it. The address says which pan is in play, and
-// the notebook has its swirls.
+// the notebook has its swirls and its tips.
 import browser
 import locale
 import router
 import storage
 import tasks
 import time
+import ./assay { Pay }
 import ./deal { Deal, PanNumber, another_number, last_number }
 import ./lexicon { Lexicon }
 import ./lost_games { lost_games_notice }
@@ -30,6 +31,8 @@ pub live number: PanNumber = number_in_address() else @default_number
 live deal = Deal.numbered(@number, @lexicon)
 pub live swirls = @saved.value.swirls(@number)
 pub live pan = Pan.replayed(@deal, @swirls, @lexicon)
+pub live tips = @saved.value.tips(@number)
+pub live pay = Pay { assay: @pan.assay(), tips: @tips.size }
 
 // An unfinished pan follows the choice of rival, and a weighed one keeps its own while it's open.
 live chosen_rival = @saved.value.rival
@@ -125,7 +128,8 @@ fn play_sound(swirled: Pan, is_off: Bool) {
 
   if is_off { return }
   has_lost_gold = swirled.gold() != swirled.after(swirled.swirls.size - 1).gold()
-  has_won = swirled.is_finished() and swirled.assay().against(@opponent.assay()) == :won
+  swirled_pay = Pay { assay: swirled.assay(), tips: @tips.size }
+  has_won = swirled.is_finished() and swirled_pay.against(@opponent.assay()) == :won
   _ = await Speaker.play_swirl(has_lost_gold, has_won)
 }
 

@@ -5,12 +5,13 @@ import widgets/dialog
 import ./assay { dollars, percent }
 import ./game
 import ./notebook { Entry }
+import ./wording
 
-data Row { number: Int, purity: Int, cents: Int, result: Text }
+data Row { number: Int, purity: Int, cents: Int, tips: Int, result: Text }
 Row is fields.Fields
 
 fn to_row(entry: Entry) -> Row {
-  outcome = match entry.yours.against(entry.theirs) {
+  outcome = match entry.pay().against(entry.theirs) {
     :won => "Beat"
     :tied => "Tied with"
     :lost => "Lost to"
@@ -19,18 +20,19 @@ fn to_row(entry: Entry) -> Row {
   Row {
     number: entry.number,
     purity: entry.yours.purity(),
-    cents: entry.yours.cents(),
+    cents: entry.pay().cents(),
+    tips: entry.tips,
     result: "{outcome} {entry.rival.nickname}",
   }
 }
 
 pub view Logbook(on.close) {
   live rows = game.log.reversed().map(to_row)
-  live wins = game.log.count(entry => entry.yours.against(entry.theirs) == :won)
+  live wins = game.log.count(entry => entry.pay().against(entry.theirs) == :won)
   live columns = [
     data_table.column("number", "Pan"),
     data_table.column("purity", "Purity"),
-    data_table.column("cents", "Worth"),
+    data_table.column("cents", "Pay"),
     data_table.column("result", "Result"),
   ]
   live table = data_table.table(@rows, row => "{row.number}", @columns, is_paged: false)
@@ -59,7 +61,7 @@ pub view Logbook(on.close) {
         match field {
           "number" => <a href="?pan={row.number}" on.click={open(row.number)}>"No. {row.number}"</a>
           "purity" => "{percent(row.purity)}"
-          "cents" => "{dollars(row.cents)}"
+          "cents" => "{wording.takings(row.cents, row.tips)}"
           else => "{row.result}"
         }
       }

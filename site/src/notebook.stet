@@ -1,15 +1,18 @@
-// What the browser keeps between visits. A pan is saved as just its swirls, and is played again
-// from them.
+// What the browser keeps between visits. A pan is saved as just its swirls and its tips, and is
+// played again from them.
 import json { Json }
 import time
-import ./assay { Assay }
+import ./assay { Assay, Pay, TipCount, tips_allowed }
 import ./deal { PanNumber, last_number }
 import ./opponent { Opponent }
 import ./pan { Pan }
 import ./rival { Rival }
 
-pub data Attempt { number: PanNumber, swirls: List<Text> }
-pub data Entry { number: PanNumber, yours: Assay, rival: Rival, theirs: Assay }
+// The words that were bought on one pan, in the order that they were bought.
+pub type Tips = List<Text> where it.size <= tips_allowed
+
+pub data Attempt { number: PanNumber, swirls: List<Text>, tips: Tips = [] }
+pub data Entry { number: PanNumber, yours: Assay, rival: Rival, theirs: Assay, tips: TipCount = 0 }
 
 pub data Notebook {
   rival: Rival = :pete,
@@ -22,8 +25,14 @@ Attempt is Json
 Entry is Json
 pub Notebook is Json
 
+pub fn Entry.pay(self) -> Pay { Pay { assay: @yours, tips: @tips } }
+
 pub fn Notebook.swirls(self, number: PanNumber) -> List<Text> {
   @attempts.first_where(attempt => attempt.number == number)?.swirls else []
+}
+
+pub fn Notebook.tips(self, number: PanNumber) -> Tips {
+  @attempts.first_where(attempt => attempt.number == number)?.tips else []
 }
 
 // Keeps the pan as it is now, and logs it if this is its first weighing.
@@ -35,22 +44,27 @@ pub fn Notebook.save(edit self, number: PanNumber, yours: Pan, opponent: Opponen
     other == number or @swirls(other) == (old self).swirls(other)
   }
 
+  claim every any_pan: PanNumber { @tips(any_pan) == (old self).tips(any_pan) }
   claim @rival == old @rival and @is_muted == old @is_muted
 
-  // The log names the rival who was played, with the score that they made.
+  // The log names the rival who was played, with the score that they made, and every tip so far.
   spec is_first_weighing =
     yours.swirls.size == 5 and not (old @log).any(logged => logged.number == number)
-  claim if is_first_weighing {
-    @log
-      == old @log
-        + [Entry { number, yours: yours.assay(), rival: opponent.rival, theirs: opponent.assay() }]
-  } else {
-    @log == old @log
+  spec first_entry = Entry {
+    number,
+    yours: yours.assay(),
+    rival: opponent.rival,
+    theirs: opponent.assay(),
+    tips: (old self).tips(number).size,
   }
 
-  @set_swirls(number, yours.swirls.map(swirl => swirl.text))
+  claim if is_first_weighing { @log == old @log + [first_entry] } else { @log == old @log }
+
+  tips = @tips(number)
+  @put(Attempt { number, swirls: yours.swirls.map(swirl => swirl.text), tips })
   if yours.is_finished() {
-    @record(Entry { number, yours: yours.assay(), rival: opponent.rival, theirs: opponent.assay() })
+    (rival, theirs) = (opponent.rival, opponent.assay())
+    @record(Entry { number, yours: yours.assay(), rival, theirs, tips: tips.size })
   }
 }
 
@@ -66,14 +80,15 @@ pub fn Notebook.erase(edit self, number: PanNumber, agreed: [Text]) {
     other == number or @swirls(other) == (old self).swirls(other)
   }
 
+  claim every any_pan: PanNumber { @tips(any_pan) == (old self).tips(any_pan) }
   claim identical(self, Notebook { ..old self, attempts: @attempts })
 
-  if @swirls(number) == agreed { @set_swirls(number, []) }
+  if @swirls(number) == agreed { @put(Attempt { number, swirls: [], tips: @tips(number) }) }
 }
 
-fn Notebook.set_swirls(edit self, number: PanNumber, swirls: [Text]) {
-  @attempts.retain(attempt => attempt.number != number)
-  if not swirls.is_empty() { @attempts.push(Attempt { number, swirls }) }
+fn Notebook.put(edit self, take attempt: Attempt) {
+  @attempts.retain(other => other.number != attempt.number)
+  if not attempt.swirls.is_empty() or not attempt.tips.is_empty() { @attempts.push(attempt) }
 }
 
 // Only a pan's first weighing is logged, since after that the player has seen the rival's words.

@@ -9,10 +9,10 @@ expect pan_on("2054-05-18") == 1
 
 test "each pan keeps its own swirls" {
   var notebook = Notebook {}
-  notebook.set_swirls(8, ["one"])
-  notebook.set_swirls(9, ["two"])
-  notebook.set_swirls(8, ["one", "more"])
+  notebook.put(Attempt { number: 8, swirls: ["one"] })
+  notebook.put(Attempt { number: 9, swirls: ["two"] })
+  notebook.put(Attempt { number: 8, swirls: ["one", "more"] })
   expect notebook.swirls(8) == ["one", "more"] and notebook.swirls(9) == ["two"]
-  notebook.set_swirls(8, [])
+  notebook.put(Attempt { number: 8, swirls: [] })
   expect notebook.swirls(8) == [] and notebook.swirls(9) == ["two"]
 }

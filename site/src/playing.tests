@@ -9,10 +9,13 @@ pub fn open_pan(address: Str = "/?pan=8") -> BrowserTab {
 }
 
 // What the browser keeps for a game of pan 8.
-pub fn saved_game(swirls: [Str], rival: Str = "pete") -> Text {
-  texts = swirls.map(text => "\"{text}\"").join(",")
-  "\{\"rival\":\"{rival}\",\"attempts\":[\{\"number\":8,\"swirls\":[{texts}]}]}"
+pub fn saved_game(swirls: [Str], rival: Str = "pete", tips: [Str] = []) -> Text {
+  bought = if tips.is_empty() { "" } else { ",\"tips\":{json_list(tips)}" }
+  attempt = "\{\"number\":8,\"swirls\":{json_list(swirls)}{bought}}"
+  "\{\"rival\":\"{rival}\",\"attempts\":[{attempt}]}"
 }
+
+fn json_list(texts: [Str]) -> Text { "[{texts.map(text => "\"{text}\"").join(",")}]" }
 
 pub fn swirl(tab: BrowserTab, words: [Str]) {
   for word in words {
@@ -26,4 +29,14 @@ pub fn pan_label(tab: BrowserTab) -> Text { tab.name_of(css("#pan")) }
 pub fn start_over(tab: BrowserTab) {
   tab.click("Start over")
   tab.click("Erase swirls")
+}
+
+pub fn pay_shown(tab: BrowserTab) -> Text { tab.texts(css(".worth"))[0] }
+
+// The logbook's totals, and then its rows.
+pub fn read_logbook(tab: BrowserTab) -> Text {
+  tab.click("Logbook")
+  cells = tab.texts(css("dd, tbody td"))
+  tab.click("Close")
+  cells.join(" | ")
 }

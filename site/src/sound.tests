@@ -1,5 +1,5 @@
 import test_tabs
-import ./playing { open_pan, start_over, swirl }
+import ./playing { open_pan, saved_game, start_over, swirl }
 
 type Ear {}
 
@@ -55,4 +55,19 @@ test "turning the sound off doesn't turn it on, if another tab has just done the
   tab.click("Turn sound off")
   swirl(tab, ["strong"])
   expect heard() == []
+}
+
+// This pan is worth $56.70 more than Pete's.
+test "the winning sound goes by the pay, even if this tab missed the buying" {
+  set_time_limit(120s)
+  tab = open_pan()
+  tips: List<Str> = ["reproductions", "milkshakes", "wrappings"]
+  swirls: List<Str> = ["introduces", "milkshake", "warping", "noon"]
+  for count in [2, 3] {
+    tab.store(:local, "panning-for-words", saved_game(swirls))
+    tab.store(:local, "panning-for-words", saved_game(swirls, tips: tips[..count]), is_heard: false)
+    swirl(tab, ["noon"])
+  }
+
+  expect heard() == ["won", "water"]
 }

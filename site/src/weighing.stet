@@ -9,7 +9,7 @@ import ./replay { Side, Step }
 import ./wording
 
 pub view Weighing() {
-  live yours = game.pan.assay()
+  live yours = game.pay
   live theirs = game.opponent.assay()
 
   action copy_result() {
@@ -42,9 +42,9 @@ pub view Weighing() {
       }
       <button on.click={copy_result()}><Icon name={icons.share_2}/>"Copy result"</button>
     </div>
-    if game.first_weighing is some(first) and first.yours != @yours {
+    if game.first_weighing is some(first) and first.pay() != @yours {
       <p class="practice">
-        "The logbook keeps your first weighing of this pan, {dollars(first.yours.cents())}."
+        "The logbook keeps your first weighing of this pan, {dollars(first.pay().cents())}."
       </p>
     }
   </section>

@@ -1,5 +1,5 @@
 // The sentences in which the page tells the player what a swirl does, and how they did.
-import ./assay { Assay, dollars, percent }
+import ./assay { Assay, Pay, dollars, percent }
 import ./deal { gold_count }
 import ./pan { Washed }
 import ./rival { Rival }
@@ -15,18 +15,25 @@ pub fn forecast(washed: Washed) -> Text {
 
 fn gold_list(washed: Washed) -> Text { washed.gold.map(word => word.text.upper_ascii()).join(", ") }
 
-// The sum that a pan's worth comes from.
-pub fn reckoning(assay: Assay) -> Text {
-  "{assay.nuggets.with_noun("nugget", "nuggets")} × {percent(assay.purity())} pure"
-    + " · {assay.gravel} gray left"
+// The sum that a pan's pay comes from.
+pub fn reckoning(pay: Pay) -> Text {
+  fees = if pay.tips == 0 { "" } else { " − {dollars(pay.fees())} for {tip_count(pay.tips)}" }
+  "{pay.assay.nuggets.with_noun("nugget", "nuggets")} × {percent(pay.assay.purity())} pure{fees}"
+    + " · {pay.assay.gravel} gray left"
 }
 
-pub fn verdict(yours: Assay, theirs: Assay, rival: Str) -> Text {
+pub fn takings(cents: Int, tips: Int) -> Text {
+  if tips == 0 { dollars(cents) } else { "{dollars(cents)} after {tip_count(tips)}" }
+}
+
+fn tip_count(tips: Int) -> Text { tips.with_noun("tip", "tips") }
+
+pub fn verdict(yours: Pay, theirs: Assay, rival: Str) -> Text {
   margin = dollars((yours.cents() - theirs.cents()).abs())
   match yours.against(theirs) {
     :won => "Eureka! You beat {rival} by {margin}."
     :tied => "A dead heat with {rival}."
-    :lost if yours.nuggets == 0 => "Your gold went downriver. {rival} wins."
+    :lost if yours.assay.nuggets == 0 => "Your gold went downriver. {rival} wins."
     :lost => "{rival} wins by {margin}."
   }
 }
@@ -38,11 +45,11 @@ pub table habit(rival: Rival) -> Str {
 }
 
 // A result to paste to a friend. It gives none of the words away.
-pub fn boast(number: Int, yours: Assay, theirs: Assay, rival: Rival) -> Text {
-  nuggets = "🟡".repeat(yours.nuggets) + "⚫".repeat(gold_count - yours.nuggets)
+pub fn boast(number: Int, yours: Pay, theirs: Assay, rival: Rival) -> Text {
+  nuggets = "🟡".repeat(yours.assay.nuggets) + "⚫".repeat(gold_count - yours.assay.nuggets)
   """
     Panning for Words, No. {number}
-    {nuggets} {percent(yours.purity())} pure, {dollars(yours.cents())}
+    {nuggets} {percent(yours.assay.purity())} pure, {takings(yours.cents(), yours.tips)}
     {rival.full_name} made {dollars(theirs.cents())}
     """
 }

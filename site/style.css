@@ -143,7 +143,7 @@ dialog h2 { margin: 0; font-size: 1.5rem }
   .claim > header button { width: 2.1rem; min-width: 0 }
   .stage { height: min(100vw, max(24rem, 100svh - 25rem)) }
   .desk { max-height: none; margin: 0.2rem 0.4rem 0; padding: 0.7rem 0.7rem 0 }
-  .desk > :is(form, .weighing) { order: -1 }
+  .desk > :is(form, .assayer, .weighing) { order: -1 }
 }
 
 /* A laptop's window is often too short for the desk at its full size. */

@@ -17,6 +17,7 @@ import ./scales { Scales }
 import ./sound { Speaker, WebAudio }
 import ./start_over { StartOver }
 import ./swirl_form { SwirlForm }
+import ./tips { AskTheAssayer }
 import ./weighing { Weighing }
 
 with Lettering = Ink {}
@@ -30,6 +31,9 @@ claim before Speaker.play_swirl(_, _) { game.save returned _ }
 
 // Swirls are only erased once the player has agreed to it.
 claim before notebook.Notebook.erase(_, _, _) { dialog.confirm returned true }
+
+// Nor is a tip ever charged for without a yes.
+claim before notebook.Notebook.buy(_, _, _) { dialog.confirm returned true }
 
 type Sheet = help | words | logbook
 
@@ -95,6 +99,7 @@ view Desk() {
       <Weighing/>
     } else {
       <SwirlForm key={game.number}/>
+      <AskTheAssayer/>
       <Ledger pan={game.pan}/>
     }
     <footer>

@@ -10,7 +10,7 @@ import ./assay { Pay }
 import ./deal { Deal, PanNumber, another_number, last_number }
 import ./lexicon { Lexicon }
 import ./lost_games { lost_games_notice }
-import ./notebook { Notebook, pan_of_the_day }
+import ./notebook { Attempt, Notebook, Terms, pan_of_the_day }
 import ./opponent { Opponent }
 import ./pan { Pan, swirls_allowed }
 import ./rival { Rival }
@@ -86,7 +86,9 @@ task remember_the_default { @last_default.set(@default_number) }
 // A reload after midnight carries on with yesterday's game, if it's partway through.
 fn unfinished_default() -> PanNumber? {
   last = try PanNumber.of(@last_default.value)
-  if 0 < @saved.value.swirls(last).size < swirls_allowed { last } else { none }
+  swirl_count = @saved.value.swirls(last).size
+  has_begun = swirl_count > 0 or not @saved.value.tips(last).is_empty()
+  if has_begun and swirl_count < swirls_allowed { last } else { none }
 }
 
 fn number_for_today() -> PanNumber {
@@ -135,6 +137,15 @@ fn play_sound(swirled: Pan, is_off: Bool) {
 
 pub fn start_over(at: PanNumber, agreed: [Text]) {
   change_notebook(notebook => notebook.erase(at, agreed))
+}
+
+// A tab that was frozen hasn't heard what the others did meanwhile.
+pub fn catch_up() { @saved.read_again() }
+
+pub fn terms(tip: Text) -> Terms { @saved.value.terms(@number, tip) }
+
+pub fn buy(tip: Text, offered_on: Attempt) {
+  change_notebook(notebook => notebook.buy(tip, offered_on))
 }
 
 fn save(changed: Pan) {

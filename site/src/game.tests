@@ -1,5 +1,5 @@
 import test_tabs { BrowserTab, css, open_blank_tab, wait }
-import ./playing { open_pan, pan_label, swirl }
+import ./playing { buy_tip, open_pan, pan_label, swirl, tips_shown }
 
 with test_tabs
 
@@ -61,6 +61,15 @@ test "yesterday's unfinished game is still there after Back, or a reload" {
   expect swirled(tab) == ["strong"]
   tab.reload()
   expect swirled(tab) == ["strong"]
+}
+
+test "a tip that was bought before midnight is still there after a reload, even with no swirls" {
+  set_time_limit(120s)
+  tab = open_late("/")
+  tip = buy_tip(tab)
+  pass_midnight(tab)
+  tab.reload()
+  expect tab.title() == "Panning for Words, No. 59" and tips_shown(tab) == [tip]
 }
 
 test "each address in a tab's history keeps its unfinished game, whenever midnight comes" {

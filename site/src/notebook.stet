@@ -86,6 +86,40 @@ pub fn Notebook.erase(edit self, number: PanNumber, agreed: [Text]) {
   if @swirls(number) == agreed { @put(Attempt { number, swirls: [], tips: @tips(number) }) }
 }
 
+pub type Terms = free | for_sale | sold_out
+
+pub fn Notebook.terms(self, number: PanNumber, tip: Text) -> Terms {
+  claim (result == :free) == @tips(number).has(tip)
+  claim (result == :sold_out) == (result != :free and @tips(number).size == 3)
+
+  if @tips(number).has(tip) { return :free }
+  if @tips(number).size < tips_allowed { :for_sale } else { :sold_out }
+}
+
+// Another tab may have played or bought since the offer was made, and then nothing is sold.
+pub fn Notebook.buy(edit self, tip: Text, offered_on: Attempt) {
+  spec number = offered_on.number
+  spec is_sold = (old self).swirls(number) == offered_on.swirls
+    and (old self).tips(number) == offered_on.tips
+    and (old self).terms(number, tip) == :for_sale
+  claim if is_sold {
+    @tips(number) == (old self).tips(number) + [tip]
+  } else {
+    identical(self, old self)
+  }
+
+  // Nobody pays twice for one word.
+  claim if (old self).tips(number).has(tip) { @tips(number) == (old self).tips(number) }
+
+  claim every other: PanNumber { other == number or @tips(other) == (old self).tips(other) }
+  claim every any_pan: PanNumber { @swirls(any_pan) == (old self).swirls(any_pan) }
+  claim identical(self, Notebook { ..old self, attempts: @attempts })
+
+  at = offered_on.number
+  if @swirls(at) != offered_on.swirls or @tips(at) != offered_on.tips { return }
+  if @terms(at, tip) == :for_sale { @put(Attempt { ..offered_on, tips: @tips(at) + [tip] }) }
+}
+
 fn Notebook.put(edit self, take attempt: Attempt) {
   @attempts.retain(other => other.number != attempt.number)
   if not attempt.swirls.is_empty() or not attempt.tips.is_empty() { @attempts.push(attempt) }

@@ -40,3 +40,19 @@ pub fn read_logbook(tab: BrowserTab) -> Text {
   tab.click("Close")
   cells.join(" | ")
 }
+
+// Whether the page has this word in its text, or in an attribute that can be shown or read aloud.
+pub fn mentions(tab: BrowserTab, word: Str) -> Bool {
+  attributes = ["title", "data-tip", "aria-label", "aria-description", "placeholder", "alt"]
+  tab.screen().lower_ascii().contains(word)
+    or tab.count(css(attributes.map(name => "[{name}*='{word}' i]").join(", "))) > 0
+}
+
+// Returns the word that's then in the field.
+pub fn buy_tip(tab: BrowserTab) -> Text {
+  tab.click("Ask the assayer")
+  tab.click("Buy for $20")
+  tab.value("Your word")
+}
+
+pub fn tips_shown(tab: BrowserTab) -> List<Text> { tab.texts(css(".assayer li")) }

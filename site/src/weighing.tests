@@ -1,5 +1,5 @@
 import test_tabs { BrowserTab, css, role, wait }
-import ./playing { open_pan, pan_label, start_over, swirl }
+import ./playing { mentions, open_pan, pan_label, start_over, swirl }
 
 with test_tabs
 
@@ -35,13 +35,6 @@ test "the scales follow each swirl, and the rival's words stay hidden until the 
   expect tab.texts(css(".side.rival li"))
     == ["arise −54 gray", "crone −34 gray", "outer −22 gray", "ailed −14 gray", "tails −13 gray"]
   expect tab.count(css("#word")) == 0
-}
-
-// Whether the page has this word in its text, or in an attribute that can be shown or read aloud.
-fn mentions(tab: BrowserTab, word: Str) -> Bool {
-  attributes = ["title", "data-tip", "aria-label", "aria-description", "placeholder", "alt"]
-  tab.screen().lower_ascii().contains(word)
-    or tab.count(css(attributes.map(name => "[{name}*='{word}' i]").join(", "))) > 0
 }
 
 test "none of a rival's words is anywhere on the page before the weighing" {

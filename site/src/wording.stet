@@ -1,17 +1,21 @@
 // The sentences in which the page tells the player what a swirl does, and how they did.
-import ./assay { Assay, Pay, dollars, percent }
+import ./assay { Assay, Pay, dollars, percent, tip_cents }
 import ./deal { gold_count }
 import ./pan { Washed }
 import ./rival { Rival }
 
+pub const tip_price = "${tip_cents / 100}"
+
 pub fn forecast(washed: Washed) -> Text {
-  gravel = washed.gravel.with_noun("gray word", "gray words")
+  gravel = gray_words(washed.gravel)
   if not washed.gold.is_empty() {
     return "Washes {gravel}, but also your gold: {gold_list(washed)}!"
   }
 
   if washed.gravel == 0 { "Washes nothing away." } else { "Washes {gravel}, and no gold." }
 }
+
+pub fn gray_words(count: Int) -> Text { count.with_noun("gray word", "gray words") }
 
 fn gold_list(washed: Washed) -> Text { washed.gold.map(word => word.text.upper_ascii()).join(", ") }
 

@@ -1,0 +1,85 @@
+// "Ask the assayer", the offer that he makes, and the tips that have been bought.
+import browser
+import icons { Icon }
+import widgets/dialog
+import widgets/toasts
+import ./assay { tips_allowed }
+import ./assayer { Advice }
+import ./game
+import ./notebook { Attempt }
+import ./opponent { tip_for }
+import ./wording { gray_words, tip_price }
+
+pub view AskTheAssayer() {
+  <div class="assayer">
+    <button class="small" on.click={ask()}><Icon name={icons.scale}/>"Ask the assayer"</button>
+    if not game.tips.is_empty() {
+      <ul aria-label="Your tips">
+        for i, tip in game.tips key i {
+          <li><button class="plain" on.click={put_in_field(tip)}>{tip}</button></li>
+        }
+      </ul>
+    }
+  </div>
+}
+
+// The search takes a moment, so it's only made when the player asks.
+action ask() {
+  skip if running
+
+  // News from another tab clears the field and takes down offers, so it has to land first.
+  game.catch_up()
+  await next_draw()
+  if game.pan.is_finished() { return }
+
+  tip = tip_for(game.pan, game.lexicon) else {
+    toasts.show("The assayer has no word for this pan, and charges nothing.")
+    return
+  }
+
+  match game.terms(tip.word.text) {
+    :free => put_in_field(tip.word.text)
+    :for_sale => offer(tip)
+    :sold_out => toasts.show("The assayer sells only {tips_allowed} tips a pan, and you have them.")
+  }
+}
+
+action offer(tip: Advice) {
+  skip if running
+
+  offered_on = Attempt { number: game.number, swirls: game.swirls, tips: game.tips }
+  is_agreed = await dialog.confirm(
+    "The assayer has a word that washes {gray_words(tip.gravel)}.",
+    detail: "It spares your gold. His fee comes out of this pan's pay, whether you swirl it or not.",
+    accept: "Buy for {tip_price}",
+    decline: "No thanks",
+    is_destructive: true,
+  )
+  if not is_agreed { return }
+  game.buy(tip.word.text, offered_on)
+
+  // The word is only given once the notebook says that it's the player's, whichever tab bought it.
+  if game.swirls == offered_on.swirls and game.terms(tip.word.text) == :free {
+    put_in_field(tip.word.text)
+  } else {
+    toasts.show("This pan was played in another tab, so nothing was sold.")
+  }
+}
+
+fn put_in_field(tip: Str) {
+  game.set_typed(tip)
+  Window.focus("word")
+}
+
+// An offer is for one pan as it stood, and might be a bad buy for any other.
+task take_down_old_offer {
+  restart on game.number, game.swirls, game.tips
+
+  offer.stop()
+}
+
+// The browser may keep a page that's been left, and show it again just as it was.
+task take_down_offer_on_leaving {
+  window.on_pagehide(_ => offer.stop())
+  await until false
+}

@@ -80,19 +80,27 @@ pub fn Notebook.erase(edit self, number: PanNumber, agreed: [Text]) {
     other == number or @swirls(other) == (old self).swirls(other)
   }
 
-  claim every any_pan: PanNumber { @tips(any_pan) == (old self).tips(any_pan) }
+  // Fees can't be shed before the first weighing. After it, erasing begins practice.
+  claim if (old self).swirls(number) == agreed {
+    @tips(number) == if @is_logged(number) { [] } else { (old self).tips(number) }
+  }
+
+  claim every other: PanNumber { other == number or @tips(other) == (old self).tips(other) }
   claim identical(self, Notebook { ..old self, attempts: @attempts })
 
-  if @swirls(number) == agreed { @put(Attempt { number, swirls: [], tips: @tips(number) }) }
+  if @swirls(number) != agreed { return }
+  tips: Tips = if @is_logged(number) { [] } else { @tips(number) }
+  @put(Attempt { number, swirls: [], tips })
 }
 
 pub type Terms = free | for_sale | sold_out
 
+// A logged pan can only be unfinished in practice, where every tip is free.
 pub fn Notebook.terms(self, number: PanNumber, tip: Text) -> Terms {
-  claim (result == :free) == @tips(number).has(tip)
+  claim (result == :free) == (@is_logged(number) or @tips(number).has(tip))
   claim (result == :sold_out) == (result != :free and @tips(number).size == 3)
 
-  if @tips(number).has(tip) { return :free }
+  if @is_logged(number) or @tips(number).has(tip) { return :free }
   if @tips(number).size < tips_allowed { :for_sale } else { :sold_out }
 }
 
@@ -108,8 +116,10 @@ pub fn Notebook.buy(edit self, tip: Text, offered_on: Attempt) {
     identical(self, old self)
   }
 
-  // Nobody pays twice for one word.
-  claim if (old self).tips(number).has(tip) { @tips(number) == (old self).tips(number) }
+  // Nobody pays twice for one word, or at all in practice.
+  claim if (old self).tips(number).has(tip) or (old self).is_logged(number) {
+    identical(self, old self)
+  }
 
   claim every other: PanNumber { other == number or @tips(other) == (old self).tips(other) }
   claim every any_pan: PanNumber { @swirls(any_pan) == (old self).swirls(any_pan) }
@@ -134,6 +144,10 @@ fn Notebook.record(edit self, entry: Entry) {
   }
 
   if @entry_for(entry.number) is none { @log.push(entry) }
+}
+
+pub fn Notebook.is_logged(self, number: PanNumber) -> Bool {
+  @log.any(entry => entry.number == number)
 }
 
 pub fn Notebook.entry_for(self, number: PanNumber) -> Entry? {

@@ -16,7 +16,7 @@ action ask_to_start_over() {
   (number, swirls) = (game.number, copy game.swirls)
   is_agreed = await dialog.confirm(
     "Start this pan over?",
-    detail: "Your swirls on pan {number} will be erased. This can't be undone.",
+    detail: "Your swirls on pan {number} will be erased. {fate_of_tips()}This can't be undone.",
     accept: "Erase swirls",
     decline: "Keep them",
     is_destructive: true,
@@ -24,6 +24,15 @@ action ask_to_start_over() {
   if not is_agreed { return }
   game.start_over(number, swirls)
   Window.focus("word")
+}
+
+fn fate_of_tips() -> Str {
+  if game.tips.is_empty() { return "" }
+  if game.first_weighing is none {
+    "Your tips and their fees will stay. "
+  } else {
+    "So will your tips and their fees. "
+  }
 }
 
 // The player was asked about one pan's swirls, so the answer would say nothing of any others.

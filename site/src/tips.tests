@@ -178,3 +178,43 @@ test "a frozen tab that asks is answered for the pan as it now stands" {
   tab.click("Ask the assayer")
   expect tab.is_visible("Pete wins by $80.10.") and not is_offering(tab)
 }
+
+test "erasing a logged pan begins practice, where tips are free, unlimited and not kept" {
+  set_time_limit(120s)
+  tab = open_pan()
+  swirl(tab, [buy_tip(tab)])
+  tab.click("Start over")
+  expect mentions(tab, "erased. your tips and their fees will stay.")
+  tab.click("Keep them")
+  swirl(tab, ["noon", "noon", "noon", "noon"])
+  logbook = "$128.50 | 0 of 1 | No. 8 | 49.5% | $128.50 after 1 tip | Lost to Pete"
+  expect read_logbook(tab) == logbook
+
+  tab.click("Start over")
+  expect mentions(tab, "erased. so will your tips and their fees.")
+  tab.click("Erase swirls")
+  expect pay_shown(tab) == "$69.90" and tips_shown(tab) == []
+  for _ in 0..5 {
+    tab.click("Ask the assayer")
+    expect not is_offering(tab) and tips_shown(tab) == [] and tab.is_focused("Your word")
+    tab.press("enter")
+  }
+
+  tab.reload()
+  expect tab.texts(css(".side.player b"))[..3] == ["reproductions", "milkshakes", "wrappings"]
+  expect not tab.has_text(css(".scales"), "tip") and read_logbook(tab) == logbook
+  expect tab.texts(css(".practice"))
+    == ["The logbook keeps your first weighing of this pan, $128.50."]
+}
+
+test "an offer that was left up while another tab began practice charges nothing" {
+  set_time_limit(120s)
+  tab = open_pan()
+  tab.click("Ask the assayer")
+  assay = `{"nuggets":3,"gravel":60}`
+  entry = "\{\"number\":8,\"yours\":{assay},\"rival\":\"pete\",\"theirs\":{assay}}"
+  tab.store(:local, key, "\{\"log\":[{entry}]}", is_heard: false)
+  tab.click("Buy for $20")
+  expect tab.value("Your word") == "reproductions"
+  expect pay_shown(tab) == "$69.90" and tips_shown(tab) == []
+}

@@ -1,7 +1,7 @@
-// What the assayer knows: the best word for a pan as it stands.
+// What the assayer knows: the best word for a pan as it stands, and how a game measured up.
 import ./crude { is_crude }
 import ./lexicon { Lexicon }
-import ./pan { Pan }
+import ./pan { Pan, Washed }
 import ./word { Word }
 
 // A word to swirl, and how many gray words it would wash.
@@ -51,3 +51,44 @@ pub fn best_word(pan: Pan, lexicon: Lexicon, passed_over: [Word] = []) -> Advice
 }
 
 fn haul(swirl: Word, gravel: [Word]) -> Size { gravel.count(word => swirl.washes(word)) }
+
+pub type Finding = nothing_to_gain | best | instead(Advice)
+
+// What he makes of a swirl, given the pan just before it.
+pub fn judge(swirl: Word, before: Pan, lexicon: Lexicon) -> Finding {
+  claim match best_word(before, lexicon) {
+    none => result == :nothing_to_gain
+    some(best) => {
+      washed = before.washed_by(swirl)
+      is_as_good = washed.gold.is_empty() and washed.gravel >= best.gravel
+      result == if is_as_good { :best } else { :instead(best) }
+    }
+  }
+
+  // Nobody is praised for a swirl that a decent, safe word would have beaten.
+  claim if result == :best {
+    every word in lexicon.words {
+      not is_fit(word, before, [])
+        or before.washed_by(word).gravel <= before.washed_by(swirl).gravel
+    }
+  }
+
+  best = best_word(before, lexicon) else return :nothing_to_gain
+  washed = before.washed_by(swirl)
+  if washed.gold.is_empty() and washed.gravel >= best.gravel { :best } else { :instead(best) }
+}
+
+pub data Line { swirl: Word, washed: Washed, finding: Finding }
+
+pub fn report_on(pan: Pan, lexicon: Lexicon) -> List<Line> {
+  claim result.map(line => line.swirl) == pan.swirls
+  claim every turn, line in result {
+    line.washed == pan.after(turn).washed_by(line.swirl)
+      and line.finding == judge(line.swirl, pan.after(turn), lexicon)
+  }
+
+  List.filled_by(pan.swirls.size, turn => {
+    (swirl, before) = (pan.swirls[turn], pan.after(turn))
+    Line { swirl, washed: before.washed_by(swirl), finding: judge(swirl, before, lexicon) }
+  })
+}

@@ -40,3 +40,15 @@ test "the best word is the one that a plain search finds, as a pan is played at 
     pan.swirl((rng.choice(lexicon.words) else panic("there are words")).text, lexicon)
   }
 }
+
+fn finding_on(swirl: Text, words: [Text]) -> Finding {
+  judge(Word(swirl), Pan(simple_deal()), Lexicon(words + [swirl]))
+}
+
+// A swirl needn't be the best word itself, and a crude one may even beat it.
+expect finding_on("clumps", ["lump"]) == :best
+expect finding_on("pricks", ["spa"]) == :best
+
+// "lumber" washes more than "kids" does, but loses "ruby".
+expect finding_on("lumber", ["kids"]) == :instead(Advice { word: Word("kids"), gravel: 60 })
+expect finding_on("lumber", ["noon"]) == :nothing_to_gain

@@ -37,7 +37,7 @@ li button[aria-pressed="true"] { background: #cfe6ea; box-shadow: inset 3px 0 va
 li b { font-family: var(--font-words); overflow-wrap: anywhere }
 
 .buttons { display: flex; flex-wrap: wrap; gap: 0.5rem }
-.buttons > * { flex: 1 }
+.buttons > :global(button) { flex: 1 }
 
 /* The verdict waits for the last swirl to settle. */
 @media (prefers-reduced-motion: no-preference) {

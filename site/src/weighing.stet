@@ -6,6 +6,7 @@ import ./assay { dollars }
 import ./game
 import ./ledger { Haul }
 import ./replay { Side, Step }
+import ./report { AssayersReport }
 import ./wording
 
 pub view Weighing() {
@@ -41,6 +42,7 @@ pub view Weighing() {
         </button>
       }
       <button on.click={copy_result()}><Icon name={icons.share_2}/>"Copy result"</button>
+      <AssayersReport/>
     </div>
     if game.first_weighing is some(first) and first.pay() != @yours {
       <p class="practice">

@@ -1,0 +1,10 @@
+p { color: var(--faded-ink); font-size: 0.9rem }
+b { font-family: var(--font-words) }
+i { color: var(--faded-ink) }
+
+strong {
+  padding: 0.1rem 0.7rem;
+  border-radius: 1rem;
+  background: linear-gradient(160deg, #fff4b8, var(--gold) 45%, #eeaa22);
+  color: #4a2a00;
+}

@@ -1,0 +1,68 @@
+// The assayer's report on a weighed pan: each swirl, beside the best word that there was.
+import fields
+import icons { Icon }
+import extra/data_table
+import widgets/dialog
+import ./assayer { Finding, report_on }
+import ./game
+import ./ledger { Haul }
+import ./pan { Washed }
+
+pub view AssayersReport() {
+  var is_open = false
+
+  task close_old_report {
+    restart on game.number, game.swirls
+
+    @is_open = false
+  }
+
+  <button on.click={@is_open = true}><Icon name={icons.scale}/>"Assayer's report"</button>
+  if @is_open { <Report on.close={@is_open = false}/> }
+}
+
+data Row { turn: Size }
+Row is fields.Fields
+
+// This takes five searches, so it's only worked out while it's open.
+view Report(on.close) {
+  live lines = report_on(game.pan, game.lexicon)
+  live rows = List.filled_by(@lines.size, turn => Row { turn })
+  live columns = [
+    data_table.column("swirl", "Your swirl", has_data: false),
+    data_table.column("finding", "Best word", has_data: false),
+  ]
+  live table = data_table.table(@rows, row => "{row.turn}", @columns, is_paged: false)
+
+  <dialog.Dialog class="wide" aria-label="Assayer's report" on.close={on.close()}>
+    <header>
+      <h2>"Assayer's report"</h2>
+      <button on.click={on.close()}>"Close"</button>
+    </header>
+    <p>"Beside each swirl is the word that would have washed the most just then, and no gold."</p>
+    <data_table.Table table={@table} label="Your swirls and the best words">
+      view cell(row, field) {
+        line = @lines.get(row.turn) else return
+        match field {
+          "swirl" => <Swirl text={line.swirl.text} washed={line.washed}/>
+          else => <BestWord finding={line.finding}/>
+        }
+      }
+    </data_table.Table>
+  </dialog.Dialog>
+}
+
+view Swirl(text: Str, washed: Washed) {
+  <span class="swirl"><b>{text}</b>" "<Haul washed={washed}/></span>
+}
+
+view BestWord(finding: Finding) {
+  match finding {
+    :nothing_to_gain => <i>"Nothing to gain"</i>
+    :best => <strong>"Best"</strong>
+    :instead(best) => <Swirl
+      text={best.word.text}
+      washed={Washed { gravel: best.gravel, gold: [] }}
+    />
+  }
+}

@@ -30,7 +30,7 @@ claim never uses Speaker except [game.play_sound]
 claim before Speaker.play_swirl(_, _) { game.save returned _ }
 
 // Swirls are only erased once the player has agreed to it.
-claim before notebook.Notebook.erase(_, _, _) { dialog.confirm returned true }
+claim before notebook.Notebook.erase(_, _, _, _) { dialog.confirm returned true }
 
 // Nor is a tip ever charged for without a yes.
 claim before notebook.Notebook.buy(_, _, _) { dialog.confirm returned true }

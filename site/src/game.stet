@@ -135,8 +135,8 @@ fn play_sound(swirled: Pan, is_off: Bool) {
   _ = await Speaker.play_swirl(has_lost_gold, has_won)
 }
 
-pub fn start_over(at: PanNumber, agreed: [Text]) {
-  change_notebook(notebook => notebook.erase(at, agreed))
+pub fn erase(at: PanNumber, agreed: [Text], kept: [Text]) {
+  change_notebook(notebook => notebook.erase(at, agreed, kept))
 }
 
 // A tab that was frozen hasn't heard what the others did meanwhile.

@@ -68,10 +68,11 @@ pub fn Notebook.save(edit self, number: PanNumber, yours: Pan, opponent: Opponen
   }
 }
 
-// Another tab may have played since the player agreed, and then nothing is erased.
-pub fn Notebook.erase(edit self, number: PanNumber, agreed: [Text]) {
+// Takes a pan back to the swirls that are `kept`. Another tab may have played since the player
+// agreed, and then nothing is erased.
+pub fn Notebook.erase(edit self, number: PanNumber, agreed: [Text], kept: [Text]) {
   claim if (old self).swirls(number) == agreed {
-    @swirls(number).is_empty()
+    @swirls(number) == kept
   } else {
     identical(self, old self)
   }
@@ -90,7 +91,7 @@ pub fn Notebook.erase(edit self, number: PanNumber, agreed: [Text]) {
 
   if @swirls(number) != agreed { return }
   tips: Tips = if @is_logged(number) { [] } else { @tips(number) }
-  @put(Attempt { number, swirls: [], tips })
+  @put(Attempt { number, swirls: kept, tips })
 }
 
 pub type Terms = free | for_sale | sold_out

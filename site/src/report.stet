@@ -7,6 +7,7 @@ import ./assayer { Finding, report_on }
 import ./game
 import ./ledger { Haul }
 import ./pan { Washed }
+import ./start_over { Retry }
 
 pub view AssayersReport() {
   var is_open = false
@@ -31,8 +32,9 @@ view Report(on.close) {
   live columns = [
     data_table.column("swirl", "Your swirl", has_data: false),
     data_table.column("finding", "Best word", has_data: false),
+    data_table.actions_column("Retry", width: 170),
   ]
-  live table = data_table.table(@rows, row => "{row.turn}", @columns, is_paged: false)
+  live table = data_table.table(@rows, row => "{row.turn}", @columns)
 
   <dialog.Dialog class="wide" aria-label="Assayer's report" on.close={on.close()}>
     <header>
@@ -45,7 +47,8 @@ view Report(on.close) {
         line = @lines.get(row.turn) else return
         match field {
           "swirl" => <Swirl text={line.swirl.text} washed={line.washed}/>
-          else => <BestWord finding={line.finding}/>
+          "finding" => <BestWord finding={line.finding}/>
+          else => <Retry turn={row.turn}/>
         }
       }
     </data_table.Table>

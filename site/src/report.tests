@@ -1,5 +1,5 @@
 import test_tabs { BrowserTab, css }
-import ./playing { open_pan, read_logbook, saved_game, swirl }
+import ./playing { buy_tip, open_pan, pay_shown, read_logbook, saved_game, swirl, tips_shown }
 
 with test_tabs
 
@@ -77,4 +77,74 @@ test "the report closes when its pan or its swirls change, and for nothing else"
   expect is_open(tab)
   tab.back()
   expect not is_open(tab) and tab.is_visible("Assayer's report")
+}
+
+fn retry_button(row: Int) -> Text { css("tbody tr:nth-child({row}) button") }
+
+fn swirled(tab: BrowserTab) -> List<Text> { tab.texts(css(".ledger b, .side.player b")) }
+
+test "Retry from here asks first, keeps the swirls before its row, and begins practice" {
+  set_time_limit(120s)
+  tab = open_pan()
+  swirl(tab, ["introduces"])
+  for _ in 0..2 { swirl(tab, [buy_tip(tab)]) }
+  swirl(tab, ["noon", "noon"])
+  expect read_report(tab) == [
+    "introduces −130 gray | reproductions −136 gray",
+    "milkshakes −30 gray | Best",
+    "shoplifting −13 gray | Best",
+    "noon −0 gray | pharmacies −8 gray",
+    "noon −0 gray | pharmacies −8 gray",
+  ]
+  expect tab.count(css("tbody button", text: "Retry from here")) == 5
+
+  tab.press_in(retry_button(4), "enter")
+  expect tab.is_visible("Retry from swirl 4?") and tab.is_focused("Keep them")
+  tab.press("escape")
+  expect swirled(tab).size == 5 and is_open(tab) and tab.is_focused(retry_button(4))
+
+  tab.click(retry_button(4))
+  tab.click("Erase swirls")
+  expect swirled(tab) == ["introduces", "milkshakes", "shoplifting"]
+  expect tab.count(css("dialog, .side.rival")) == 0 and tab.is_focused("Your word")
+  expect pay_shown(tab) == "$214.20" and tips_shown(tab) == []
+  tab.click("Ask the assayer")
+  expect tab.value("Your word") == "pharmacies" and pay_shown(tab) == "$214.20"
+  tab.reload()
+  expect swirled(tab).size == 3 and pay_shown(tab) == "$214.20" and tips_shown(tab) == []
+  expect read_logbook(tab) == "$174.20 | 1 of 1 | No. 8 | 71.4% | $174.20 after 2 tips | Beat Pete"
+
+  // The same pan again, but without the fees.
+  swirl(tab, ["noon", "noon"])
+  expect tab.texts(css("h2, .practice")) == [
+    "Eureka! You beat Pete by $64.20.",
+    "The logbook keeps your first weighing of this pan, $174.20.",
+  ]
+}
+
+test "each row retries from its own swirl, even if a saved word was left out" {
+  set_time_limit(120s)
+  tab = open_pan()
+  game: List<Text> = ["strong", "medial", "whisper", "clay", "noon"]
+  for row in 1..=5 {
+    tab.store(:local, key, saved_game(["abcdefgh", "strong", "medial", "whisper", "clay", "noon"]))
+    tab.click("Assayer's report")
+    tab.click(retry_button(row))
+    tab.click("Erase swirls")
+    expect swirled(tab) == game[..row - 1]
+  }
+}
+
+test "a retry erases nothing if another tab has played, whether this one heard or not" {
+  set_time_limit(120s)
+  tab = open_pan()
+  theirs: List<Str> = ["strong", "medial", "noon", "noon", "noon"]
+  for is_heard in [true, false] {
+    tab.store(:local, key, saved_game(["strong", "noon", "noon", "noon", "noon"]))
+    tab.click("Assayer's report")
+    tab.click(retry_button(2))
+    tab.store(:local, key, saved_game(theirs), is_heard: is_heard)
+    if not is_heard { tab.click("Erase swirls") }
+    expect tab.count(css("dialog")) == 0 and swirled(tab).join(" ") == theirs.join(" ")
+  }
 }

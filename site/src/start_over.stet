@@ -1,28 +1,44 @@
-// "Start over", and the question that it asks first.
+// "Start over" and "Retry from here", and the question that they ask first.
 import browser
 import icons { Icon }
 import widgets/dialog
 import ./game
 
 pub view StartOver() {
-  <button disabled={game.pan.swirls.is_empty()} on.click={ask_to_start_over()}>
+  <button disabled={game.pan.swirls.is_empty()} on.click={ask_to_erase(0)}>
     <Icon name={icons.rotate_ccw}/>"Start over"
   </button>
 }
 
-action ask_to_start_over() {
+// This keeps the swirls before the one at `turn`, which counts from 0.
+pub view Retry(turn: Size) {
+  <button class="small" aria-description="Swirl {turn + 1}" on.click={ask_to_erase(turn)}>
+    <Icon name={icons.rotate_ccw}/>"Retry from here"
+  </button>
+}
+
+action ask_to_erase(turn: Size) {
   skip if running
 
   (number, swirls) = (game.number, copy game.swirls)
+
+  // These come from the pan, since what's saved may have words that the rules leave out.
+  kept = game.pan.after(turn).swirls.map(swirl => swirl.text)
+  (question, erased) = if turn == 0 {
+    ("Start this pan over?", "Your swirls on pan {number}")
+  } else {
+    ("Retry from swirl {turn + 1}?", "Your swirls on pan {number}, from that one on,")
+  }
+
   is_agreed = await dialog.confirm(
-    "Start this pan over?",
-    detail: "Your swirls on pan {number} will be erased. {fate_of_tips()}This can't be undone.",
+    question,
+    detail: "{erased} will be erased. {fate_of_tips()}This can't be undone.",
     accept: "Erase swirls",
     decline: "Keep them",
     is_destructive: true,
   )
   if not is_agreed { return }
-  game.start_over(number, swirls)
+  game.erase(number, swirls, kept)
   Window.focus("word")
 }
 
@@ -39,11 +55,11 @@ fn fate_of_tips() -> Str {
 task take_down_old_question {
   restart on game.number, game.swirls
 
-  ask_to_start_over.stop()
+  ask_to_erase.stop()
 }
 
 // The browser may keep a page that's been left, and show it again just as it was.
 task take_down_question_on_leaving {
-  window.on_pagehide(_ => ask_to_start_over.stop())
+  window.on_pagehide(_ => ask_to_erase.stop())
   await until false
 }

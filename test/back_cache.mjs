@@ -29,7 +29,13 @@ await withTab(async (tab) => {
   await leaveAndComeBack(() => pick("ida"));
   await isAgainst("ida");
 
-  // A logged one opens against its row's rival.
+  // The assayer's offer has gone.
+  await tab.click("Ask the assayer");
+  await tab.until(() => document.querySelector("dialog"));
+  await leaveAndComeBack(() => {});
+  await tab.until(() => !document.querySelector("dialog"));
+
+  // A logged pan opens against its row's rival.
   for (let turn = 1; turn < 5; turn++) await tab.swirl("noon");
   await pick("sal");
   await isAgainst("sal");

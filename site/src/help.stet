@@ -1,7 +1,8 @@
 // The rules, as the player is told them.
 import widgets/dialog
-import ./assay { nugget_weight }
+import ./assay { nugget_weight, tips_allowed }
 import ./word { Word }
+import ./wording { tip_price }
 
 const example_swirl = "stream"
 const example_words = ["mask", "crab", "mamma"]
@@ -27,6 +28,15 @@ pub view Help(on.close) {
       "Then the pan is weighed. Its purity is the gold's share of the weight, and a nugget weighs as"
       " much as {nugget_weight} gray words. Each nugget pays $1 for each percent. Earn more than your"
       " rival, who pans the same words."
+    </p>
+    <p>
+      <strong>"Stuck? Ask the assayer."</strong>
+      " He sells the word that washes the most and spares your gold, though never a rival's. Each tip"
+      " takes {tip_price} off your pay, used or not, and you can buy {tips_allowed} a pan."
+    </p>
+    <p>
+      "After the weighing, his report sets the best word beside each of your swirls, and you can retry"
+      " from any of them. That's practice: tips are free, and the logbook keeps your first weighing."
     </p>
     <footer>
       <button class="primary" on.click={on.close()}>"Start panning"</button>

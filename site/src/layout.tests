@@ -70,13 +70,38 @@ test "on any screen, what the player has just asked for is in sight" {
     if not is_in_sight(tab, target, screen) { hidden.push(target) }
   }
 
-  // The focus goes to the verdict, and from there through ten swirls and two buttons.
+  // The focus goes to the verdict, and from there through ten swirls and three buttons.
   tab.paste("Your word", "noon")
   tab.tap("Swirl")
-  for _ in 0..13 {
+  for _ in 0..14 {
     if not is_in_sight(tab, css(":focus"), screen) { hidden.append(tab.texts(css(":focus"))) }
     tab.press("tab")
   }
 
   expect hidden == []
+}
+
+test "on any screen, the offer, the tip and every row of the report can be seen" {
+  set_time_limit(300s)
+  (width, height) = each((844, 390), (320, 568), (667, 375), (1024, 768))
+  screen = BoundingBox { x: 0.0, y: 0.0, width: F64(width), height: F64(height) }
+  tab = open_phone(width, height, ["thermodynamics", "characteristically", "noon", "noon"])
+  tab.tap("Ask the assayer")
+  expect is_within(tab.bounding_box("Buy for $20"), screen)
+  tab.tap("Buy for $20")
+  expect is_in_sight(tab, "Your word", screen) and not tab.overflows_horizontally(css(".desk"))
+
+  tab.tap("Swirl")
+  tab.tap("Assayer's report")
+  report = tab.bounding_box(css("dialog"))
+  expect is_within(report, screen) and is_within(tab.bounding_box(css("dialog h2")), report)
+  expect not tab.overflows_horizontally(css(".swirls"))
+
+  // The focus goes from "Close" to the table itself, and then to each row's button.
+  tab.press("tab")
+  for row in 1..=5 {
+    tab.press("tab")
+    expect tab.is_focused(css("tbody tr:nth-child({row}) button"))
+    expect is_within(tab.bounding_box(css(":focus")), report)
+  }
 }

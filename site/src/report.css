@@ -1,5 +1,6 @@
 p { color: var(--faded-ink); font-size: 0.9rem }
 b { font-family: var(--font-words) }
+.swirls :global(tbody tr:hover) { --row-background: #ecdcb8 }
 i { color: var(--faded-ink) }
 
 strong {

@@ -30,8 +30,8 @@ view Report(on.close) {
   live lines = report_on(game.pan, game.lexicon)
   live rows = List.filled_by(@lines.size, turn => Row { turn })
   live columns = [
-    data_table.column("swirl", "Your swirl", has_data: false),
-    data_table.column("finding", "Best word", has_data: false),
+    data_table.column("swirl", "Your swirl", cell_class: "wrap", has_data: false),
+    data_table.column("finding", "Best word", cell_class: "wrap", has_data: false),
     data_table.actions_column("Retry", width: 170),
   ]
   live table = data_table.table(@rows, row => "{row.turn}", @columns)
@@ -42,7 +42,7 @@ view Report(on.close) {
       <button on.click={on.close()}>"Close"</button>
     </header>
     <p>"Beside each swirl is the word that would have washed the most just then, and no gold."</p>
-    <data_table.Table table={@table} label="Your swirls and the best words">
+    <data_table.Table class="swirls" table={@table} label="Your swirls and the best words">
       view cell(row, field) {
         line = @lines.get(row.turn) else return
         match field {

@@ -137,7 +137,10 @@ test "the help's examples follow the rule" {
   tab.click("How to pan")
   expect tab.texts(css("dialog li"))
     == ["mask shares 3, and goes", "crab shares 2, and stays", "mamma shares 2, and stays"]
-  expect tab.has_text(css("dialog"), "takes $20 off your pay, used or not, and you can buy 3 a pan.")
+  expect tab.has_text(
+    css("dialog"),
+    "takes $20 off your pay, used or not, and you can buy 3 a pan.",
+  )
   tab.click("Start panning")
   expect tab.count(css("dialog")) == 0
 }

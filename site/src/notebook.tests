@@ -16,3 +16,17 @@ test "each pan keeps its own swirls" {
   notebook.put(Attempt { number: 8, swirls: [] })
   expect notebook.swirls(8) == [] and notebook.swirls(9) == ["two"]
 }
+
+fn as_it_stands(notebook: Notebook, number: PanNumber) -> Attempt {
+  Attempt { number, swirls: notebook.swirls(number), tips: notebook.tips(number) }
+}
+
+test "each pan keeps its own tips, up to three, whether or not it has swirls" {
+  var notebook = Notebook {}
+  notebook.put(Attempt { number: 8, swirls: ["one"] })
+  notebook.buy("nine", as_it_stands(notebook, 9))
+  for tip in ["a", "b", "a", "c", "d"] { notebook.buy(tip, as_it_stands(notebook, 8)) }
+  notebook.erase(8, ["one"], [])
+  expect notebook.tips(8) == ["a", "b", "c"] and notebook.tips(9) == ["nine"]
+  expect json.try_decode<Notebook>(json.encode(notebook)) == notebook
+}

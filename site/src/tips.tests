@@ -1,3 +1,4 @@
+import random
 import test_tabs { BrowserTab, css }
 import ./playing {
   buy_tip, mentions, open_pan, pan_label, pay_shown, read_logbook, saved_game, start_over, swirl,
@@ -217,4 +218,37 @@ test "an offer that was left up while another tab began practice charges nothing
   tab.click("Buy for $20")
   expect tab.value("Your word") == "reproductions"
   expect pay_shown(tab) == "$69.90" and tips_shown(tab) == []
+}
+
+// A tip counts as shown once it reaches either tab's field. An offer stays up while the other
+// plays.
+test "however two tabs ask, buy, swirl and start over, each tip that's shown is paid for once" {
+  set_time_limit(300s)
+  var rng = random.new(each(1, 2, 3)), shown = List<Text>()
+  tabs = [open_pan(), open_pan()]
+  for turn in 0..30 {
+    tab = tabs[rng.below(2)]
+    swirl_count = tab.count(css(".ledger b"))
+    if is_offering(tab) {
+      tab.click(if rng.below(4) == 0 { "No thanks" } else { "Buy for $20" })
+    } else {
+      match rng.below(8) {
+        0 => tab.reload()
+        1 | 2 | 3 if swirl_count < 4 => swirl(tab, [shown.last() else "noon"])
+        1 | 2 | 3 | 4 if swirl_count > 0 => start_over(tab)
+        else => tab.click("Ask the assayer")
+      }
+    }
+
+    word = tab.value("Your word")
+    if not word.is_empty() and not shown.has(word) { shown.push(word) }
+    expect (turn, tips_shown(tabs[0]), tips_shown(tabs[1])) == (turn, shown, shown)
+  }
+
+  // With nothing washed, the pan is worth $69.90.
+  tab = open_pan()
+  if not tab.is_disabled("Start over") { start_over(tab) }
+  swirl(tab, ["noon", "noon", "noon", "noon", "noon"])
+  pay = ["$49.90 after 1 tip", "$29.90 after 2 tips", "$9.90 after 3 tips"][shown.size - 1]
+  expect read_logbook(tab).ends_with("| {pay} | Lost to Pete")
 }

@@ -25,7 +25,11 @@ Attempt is Json
 Entry is Json
 pub Notebook is Json
 
-pub fn Entry.pay(self) -> Pay { Pay { assay: @yours, tips: @tips } }
+pub fn Entry.pay(self) -> Pay {
+  claim result.cents() == max(@yours.cents() - 20_00 * @tips, 0)
+
+  Pay { assay: @yours, tips: @tips }
+}
 
 pub fn Notebook.swirls(self, number: PanNumber) -> List<Text> {
   @attempts.first_where(attempt => attempt.number == number)?.swirls else []
@@ -148,6 +152,8 @@ fn Notebook.record(edit self, entry: Entry) {
 }
 
 pub fn Notebook.is_logged(self, number: PanNumber) -> Bool {
+  claim result == (@entry_for(number) is not none)
+
   @log.any(entry => entry.number == number)
 }
 

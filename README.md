@@ -41,7 +41,8 @@ It's written in Stet, whose pages are experimental. It has only been tried in Ch
   money on the scales, in the logbook and in the copied result, and it decides the verdict and the
   winning sound. A row and a copied result give the number of tips, if any, but never their words.
 - Tips belong to their pan, and tabs share them. They and their fees outlast a reload and, until the
-  pan is logged, "Start over". A pan with a tip counts as partway through, even with no swirls.
+  pan is logged, "Start over". For a reload past midnight, a pan with a tip counts as partway
+  through, even with no swirls.
 - **Practice** begins when any swirl of a logged pan is erased. The old tips and fees go, and from
   then on a tip goes straight into the field, free, unlimited and not kept. The row never changes.
 - **The report** on a weighed pan sets each swirl beside the best word for the pan just before it,
@@ -70,8 +71,9 @@ It's written in Stet, whose pages are experimental. It has only been tried in Ch
 - No hint or suggestion is one of the crude words in site/src/crude.stet. They still count when
   they're typed in full. A rival may swirl one of the milder ones, since their swirls never change.
 - Games are kept in the browser's simple storage, which has no lock. So two tabs that save at almost
-  the same moment can lose a swirl, even on different pans. A browser that's killed can lose a
-  minute of saves.
+  the same moment can lose a swirl or a tip, even on different pans. A browser that's killed can
+  lose a minute of saves, and one whose storage is full keeps them only until a reload. A tab that
+  has been open since before the assayer came drops all tips, and their fees, when it saves.
 - Saved games that can't be read are set aside whole, and play goes on. A notice says so in every
   tab until it's dismissed, even after a reload. At the next save, the text is moved to the key
   "panning-for-words.unread", and any later ones to "panning-for-words.unread.2" and so on.
@@ -101,17 +103,29 @@ These are proved, by `stet prove`:
   the score that's announced for each.
 - A rival's swirls are given out exactly when the player's pan is the same deal and has had five
   swirls, and they earn just the score that was announced. The compiler stops the rest of the page
-  from reading a rival's pan, or having a rival play, in any other way.
-- A pan's weighing counts just the words that are left in it. Purity and pay follow the sums above.
-  Purity is 100% only when there's gold and no gravel, and any gold pays something. More gold or
-  less gravel never pays less, and the pan that pays more wins.
+  from reading a rival's pan, or having a rival play, except by asking for a tip.
+- The best word is listed, spares the gold that's left and isn't on the list of crude words. No
+  other such word washes more, or wins a tie with it, and its count is right. There's none exactly
+  when the gold is gone or no such word washes anything. A tip is the same, among the words that
+  none of the three rivals swirls on that deal.
+- The report has each swirl in order, with what it washed, and judges it by the rule above against
+  the pan just before it.
+- A pan's weighing counts just the words that are left in it. Purity, worth and pay follow the sums
+  above. Purity is 100% only when there's gold and no gravel, and any gold is worth something. More
+  gold or less gravel is never worth less. With no tips the pay is the worth, and the pan that pays
+  more wins.
 - Saving a pan keeps its swirls, and leaves every other pan's alone. Its first weighing is logged
-  with both scores and the rival who was played. A save changes the logbook in no other way. Looking
-  a pan up in the logbook finds an entry of its own, if it has one.
-- Erasing empties a pan only if it has just the swirls that were named, and otherwise changes
-  nothing. It never touches another pan, the logbook or the settings. The page only erases after a
-  yes to a question, and never saves a pan with no swirls. The first of those rests on Stet's
-  experimental model of a page.
+  with both scores, the rival who was played and the number of its tips. A save changes no tips, and
+  changes the logbook in no other way. Looking a pan up in the logbook finds an entry of its own, if
+  it has one.
+- Buying adds the word to its pan's tips exactly when the pan has the swirls and tips that it had at
+  the offer, isn't logged, and has fewer than three tips, none of them that word. It changes nothing
+  else. A tip is free exactly when it has been bought or its pan is logged.
+- Erasing leaves a pan with the swirls that it's told to keep, if it had just those that were named,
+  and otherwise changes nothing. The tips go too exactly when the pan is logged. It never touches
+  another pan, the logbook or the settings, and saving a swirl never empties a pan.
+- The page only erases, or buys, after a yes to a question. That rests on Stet's experimental model
+  of a page.
 - The number that's picked for "New pan" is never the one that it started from.
 - Only one function asks for a sound, and it asks for none when it's told that the sound is off.
   It's only asked for after the call that saves the swirl. Both rest on Stet's experimental model of
@@ -119,14 +133,18 @@ These are proved, by `stet prove`:
 
 The proofs stop at those functions. They don't say that the page hands them the right pan, rival or
 switch, or shows their answers. So code that made up a finished pan could get a rival's swirls
-early. Nor do they say that dealing, or a rival's play, always succeeds: each panics if the word
-lists leave it no choice.
+early, and code that skipped the till could show a tip for nothing. Nor do they say that dealing, or
+a rival's play, always succeeds: each panics if the word lists leave it no choice.
 
 These are only tested:
 
 - That the page shows what those rules work out. Page tests read back the scores, the forecast, the
-  ledger, the keys, the hints, the logbook, and the list of words during a replay. Most use pan 8,
-  and one plays three other pans against a plain version of the rule.
+  ledger, the keys, the hints, the tips, the report, the logbook, and the list of words during a
+  replay. Most use pan 8, and one plays three other pans against a plain version of the rule.
+- That a tip isn't on the page until it's bought, and that the first weighing pays once for each
+  that was shown. Drawn sessions in two tabs check that, and other tests freeze a tab.
+- That the offer goes, and the report closes, when their pan changes, and that only a weighed pan
+  has a report.
 - The canvas. Tests read every word that it writes, which letters are highlighted, and both lines on
   the rim, through a replay too. In pixels, they check the stones' colors, and that four stones and
   the rim have ink where their letters belong. No test checks a letter's shape.
@@ -134,9 +152,10 @@ These are only tested:
   and that playing Sal's words yourself earns exactly Sal's score. On other pans, a hint or a gray
   word may happen to be one that a rival plays.
 - That a hint goes when its pan does, and that the page's keys edit the field as real ones do.
-- That the keys, the dialogs' titles and the weighing's focus are in sight on seven sizes of screen.
-- That "Start over" erases the swirls that it asked about and no others, whatever another tab does
-  meanwhile, and that its question goes when the pan changes.
+- That the keys, the dialogs' titles and the weighing's focus are in sight on seven sizes of screen,
+  and the offer and the report's rows on four.
+- That "Start over" and "Retry from here" erase the swirls that they asked about and no others,
+  whatever another tab does meanwhile, and that their question goes when the pan changes.
 - Which rival a pan is shown against. Drawn sessions in two tabs are compared with a plain model,
   and test/back_cache.mjs tries a page that Chromium kept alive for Back.
 - That unreadable saves are kept, and that their notice stays until it's dismissed.
@@ -162,19 +181,20 @@ All of it is in site/src.
 
 | Part | Files |
 |-|-|
-| The rules, with their claims | word, lexicon, crude, deal, pan, assay, rival, opponent, notebook |
+| The rules, with their claims | word, lexicon, crude, deal, pan, assay, assayer, rival, opponent, notebook |
 | The word lists | words/, with inflection for their endings |
 | Where the stones lie, and how they move | stone, heap, motion |
 | The state | game, replay, lost_games |
 | The canvases | pan_canvas, paint_pan, paint_stone, lettering, river |
-| The rest of the page | app, scales, swirl_form, keyboard, ledger, weighing, hints, logbook, start_over, help, wording, sound |
+| The rest of the page | app, scales, swirl_form, keyboard, ledger, weighing, hints, tips, report, logbook, start_over, help, wording, sound |
 
 **To add a word,** put it in site/src/words/added: in nouns.txt or verbs.txt if its endings are
 regular, and otherwise in others.txt, with each form written out. It must be 3 to 18 small letters.
-The player can then swirl it, and it may be suggested. No deal, hint or rival changes, since those
-use only the original lists, which are directly in words/. Leave those alone, and remove no word, or
-saved games and shared links would change their meaning. `stet test --scripts` fails if the original
-lists change. If a new word is crude, put it in crude.stet too.
+The player can then swirl it, and it may be suggested, or be a tip or a report's best word. No deal,
+hint or rival changes, since those use only the original lists, which are directly in words/. Leave
+those alone, and remove no word, or saved games and shared links would change their meaning.
+`stet test --scripts` fails if the original lists change. If a new word is crude, put it in
+crude.stet too.
 
-The page uses Stet's look, icons, dialog, toasts, tooltips, combobox and data table. The lists of
-five swirls don't use the data table, since they're steps in a fixed order, with nothing to sort.
+The page uses Stet's look, icons, dialog, toasts, tooltips, combobox and data table. The ledger and
+the weighing don't use the data table, since they're plain lists of steps, with no columns.

@@ -133,7 +133,7 @@ These are proved, by `stet prove`:
 
 The proofs stop at those functions. They don't say that the page hands them the right pan, rival or
 switch, or shows their answers. So code that made up a finished pan could get a rival's swirls
-early, and code that skipped the till could show a tip for nothing. Nor do they say that dealing, or
+early, and code that never called buy could show a tip for nothing. Nor do they say that dealing, or
 a rival's play, always succeeds: each panics if the word lists leave it no choice.
 
 These are only tested:

@@ -50,6 +50,17 @@ It's written in Stet, whose pages are experimental. It has only been tried in Ch
   no gold and washed at least as many. It closes if the pan or its swirls change.
 - "Retry from here" asks first, as "Start over" does, and keeps only the swirls before its row.
 
+## Removing a row from the logbook
+
+- Each row has a "Remove" button, which asks first, as "Start over" does. The question goes if
+  another tab removes that row, or the page is left. A frozen tab that agrees late removes no other.
+- The row is then gone for good, in every tab, and "Earned" and "Won" add up just the rows that are
+  left. The logbook stays open, sorted as it was, with the focus inside it.
+- The pan keeps its swirls, tips and pay, and still opens by its number.
+- **In every other rule, the pan still counts as logged.** Its player has seen the rival's swirls,
+  and only a first weighing is logged, so it's never logged again. The question says so. Erasing it
+  begins practice, and while it's finished it opens against the rival that its row had.
+
 ## What the brief left open
 
 - Purity is the gold's share of the weight, where a nugget weighs as much as 20 gray words. By

@@ -18,6 +18,8 @@ pub data Notebook {
   rival: Rival = :pete,
   attempts: List<Attempt> = [],
   log: List<Entry> = [],
+  // Rows that have left the logbook. They're remembered, so that their pans aren't logged again.
+  removed: List<Entry> = [],
   is_muted: Bool = false,
 }
 
@@ -49,11 +51,10 @@ pub fn Notebook.save(edit self, number: PanNumber, yours: Pan, opponent: Opponen
   }
 
   claim every any_pan: PanNumber { @tips(any_pan) == (old self).tips(any_pan) }
-  claim @rival == old @rival and @is_muted == old @is_muted
+  claim @rival == old @rival and @is_muted == old @is_muted and @removed == old @removed
 
   // The log names the rival who was played, with the score that they made, and every tip so far.
-  spec is_first_weighing =
-    yours.swirls.size == 5 and not (old @log).any(logged => logged.number == number)
+  spec is_first_weighing = yours.swirls.size == 5 and not (old self).was_logged(number)
   spec first_entry = Entry {
     number,
     yours: yours.assay(),
@@ -87,14 +88,14 @@ pub fn Notebook.erase(edit self, number: PanNumber, agreed: [Text], kept: [Text]
 
   // Fees can't be shed before the first weighing. After it, erasing begins practice.
   claim if (old self).swirls(number) == agreed {
-    @tips(number) == if @is_logged(number) { [] } else { (old self).tips(number) }
+    @tips(number) == if @was_logged(number) { [] } else { (old self).tips(number) }
   }
 
   claim every other: PanNumber { other == number or @tips(other) == (old self).tips(other) }
   claim identical(self, Notebook { ..old self, attempts: @attempts })
 
   if @swirls(number) != agreed { return }
-  tips: Tips = if @is_logged(number) { [] } else { @tips(number) }
+  tips: Tips = if @was_logged(number) { [] } else { @tips(number) }
   @put(Attempt { number, swirls: kept, tips })
 }
 
@@ -102,10 +103,10 @@ pub type Terms = free | for_sale | sold_out
 
 // A logged pan can only be unfinished in practice, where every tip is free.
 pub fn Notebook.terms(self, number: PanNumber, tip: Text) -> Terms {
-  claim (result == :free) == (@is_logged(number) or @tips(number).has(tip))
+  claim (result == :free) == (@was_logged(number) or @tips(number).has(tip))
   claim (result == :sold_out) == (result != :free and @tips(number).size == 3)
 
-  if @is_logged(number) or @tips(number).has(tip) { return :free }
+  if @was_logged(number) or @tips(number).has(tip) { return :free }
   if @tips(number).size < tips_allowed { :for_sale } else { :sold_out }
 }
 
@@ -122,7 +123,7 @@ pub fn Notebook.buy(edit self, tip: Text, offered_on: Attempt) {
   }
 
   // Nobody pays twice for one word, or at all in practice.
-  claim if (old self).tips(number).has(tip) or (old self).is_logged(number) {
+  claim if (old self).tips(number).has(tip) or (old self).was_logged(number) {
     identical(self, old self)
   }
 
@@ -142,7 +143,7 @@ fn Notebook.put(edit self, take attempt: Attempt) {
 
 // Only a pan's first weighing is logged, since after that the player has seen the rival's words.
 fn Notebook.record(edit self, entry: Entry) {
-  claim if (old @log).any(logged => logged.number == entry.number) {
+  claim if (old self).was_logged(entry.number) {
     @log == old @log
   } else {
     @log == old @log + [entry]
@@ -151,17 +152,34 @@ fn Notebook.record(edit self, entry: Entry) {
   if @entry_for(entry.number) is none { @log.push(entry) }
 }
 
-pub fn Notebook.is_logged(self, number: PanNumber) -> Bool {
-  claim result == (@entry_for(number) is not none)
+pub fn Notebook.remove_row(edit self, number: PanNumber) {
+  claim @log == (old @log).filter(entry => entry.number != number)
+  claim identical(self, Notebook { ..old self, log: @log, removed: @removed })
 
+  // Nobody gets a second first weighing this way, or has to pay for tips in practice.
+  claim every any_pan: PanNumber { @was_logged(any_pan) == (old self).was_logged(any_pan) }
+
+  @removed.append(@log.filter(entry => entry.number == number))
+  @log.retain(entry => entry.number != number)
+}
+
+pub fn Notebook.has_row(self, number: PanNumber) -> Bool {
   @log.any(entry => entry.number == number)
 }
 
+pub fn Notebook.was_logged(self, number: PanNumber) -> Bool {
+  claim result == (@entry_for(number) is not none)
+
+  @has_row(number) or @removed.any(entry => entry.number == number)
+}
+
+// A pan's first weighing, whether or not its row has been removed.
 pub fn Notebook.entry_for(self, number: PanNumber) -> Entry? {
-  claim (result is none) == not @log.any(entry => entry.number == number)
-  claim if result is some(entry) { entry.number == number and @log.has(entry) }
+  claim (result is none) == not (@log + @removed).any(entry => entry.number == number)
+  claim if result is some(entry) { entry.number == number and (@log + @removed).has(entry) }
 
   @log.first_where(entry => entry.number == number)
+    else @removed.first_where(entry => entry.number == number)
 }
 
 // Pan 1 was the first of January 2027.

@@ -148,6 +148,10 @@ pub fn buy(tip: Text, offered_on: Attempt) {
   change_notebook(notebook => notebook.buy(tip, offered_on))
 }
 
+pub fn has_row(at: PanNumber) -> Bool { @saved.value.has_row(at) }
+
+pub fn remove_row(at: PanNumber) { change_notebook(notebook => notebook.remove_row(at)) }
+
 fn save(changed: Pan) {
   proved require not changed.swirls.is_empty()
 

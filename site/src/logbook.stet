@@ -3,11 +3,13 @@ import fields
 import extra/data_table
 import widgets/dialog
 import ./assay { dollars, percent }
+import ./deal { PanNumber }
 import ./game
 import ./notebook { Entry }
+import ./remove_row { Remove }
 import ./wording
 
-data Row { number: Int, purity: Int, cents: Int, tips: Int, result: Text }
+data Row { number: PanNumber, purity: Int, cents: Int, tips: Int, result: Text }
 Row is fields.Fields
 
 fn to_row(entry: Entry) -> Row {
@@ -30,10 +32,11 @@ pub view Logbook(on.close) {
   live rows = game.log.reversed().map(to_row)
   live wins = game.log.count(entry => entry.pay().against(entry.theirs) == :won)
   live columns = [
-    data_table.column("number", "Pan"),
-    data_table.column("purity", "Purity"),
+    data_table.column("number", "Pan", width: 96),
+    data_table.column("purity", "Purity", width: 92),
     data_table.column("cents", "Pay"),
     data_table.column("result", "Result"),
+    data_table.actions_column("Remove", width: 96),
   ]
   live table = data_table.table(@rows, row => "{row.number}", @columns, is_paged: false)
 
@@ -62,7 +65,8 @@ pub view Logbook(on.close) {
           "number" => <a href="?pan={row.number}" on.click={open(row.number)}>"No. {row.number}"</a>
           "purity" => "{percent(row.purity)}"
           "cents" => "{wording.takings(row.cents, row.tips)}"
-          else => "{row.result}"
+          "result" => "{row.result}"
+          else => <Remove number={row.number}/>
         }
       }
     </data_table.Table>

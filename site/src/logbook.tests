@@ -1,6 +1,6 @@
 import random
 import test_tabs { BrowserTab, css }
-import ./playing { open_pan, start_over, swirl }
+import ./playing { open_pan, row_cells, start_over, swirl }
 
 with test_tabs
 
@@ -20,7 +20,7 @@ test "a pan is logged when it's first weighed, and a second try doesn't replace 
     == ["The logbook keeps your first weighing of this pan, $65.00."]
 
   tab.click("Logbook")
-  expect tab.texts(css("tbody td")) == ["No. 8", "32.5%", "$65.00", "Lost to Pete"]
+  expect row_cells(tab) == ["No. 8", "32.5%", "$65.00", "Lost to Pete"]
 }
 
 test "the logbook names the rival who was chosen at the weighing, with their score" {
@@ -38,7 +38,7 @@ test "the logbook names the rival who was chosen at the weighing, with their sco
     // Choosing someone else afterward doesn't rewrite it.
     tab.type("Rival", if rival == "pete" { "ida" } else { "pete" })
     tab.click("Logbook")
-    expect tab.texts(css("tbody td")) == ["No. 8", "68.1%", "$204.30", result]
+    expect row_cells(tab) == ["No. 8", "68.1%", "$204.30", result]
     tab.click("Close")
   }
 }
@@ -57,7 +57,7 @@ test "the logbook adds up its pans, and links to each" {
   tab.store(:local, "panning-for-words", "\{\"log\":[{entries.join(",")}]}")
   tab.click("Logbook")
   expect tab.texts(css("dd")) == ["$505.00", "1 of 3"]
-  expect tab.texts(css("tbody td")).join(" ")
+  expect row_cells(tab).join(" ")
     == "No. 5 60.0% $180.00 Tied with Ida No. 70 100.0% $100.00 Lost to Pete No. 3 75.0% $225.00 Beat Sal"
 
   tab.click("No. 70")
@@ -82,7 +82,7 @@ test "no control loses the logbook, or another pan's game" {
   tab.visit("/?pan=9")
   expect tab.texts(css(".ledger b")) == ["strong"]
   tab.click("Logbook")
-  expect tab.texts(css("tbody td")) == ["No. 3", "75.0%", "$225.00", "Beat Sal"]
+  expect row_cells(tab) == ["No. 3", "75.0%", "$225.00", "Beat Sal"]
 }
 
 fn open_row(tab: BrowserTab, number: Int) {
@@ -108,7 +108,7 @@ test "a logged pan opens against its row's rival, and leaves the choice alone" {
   tab.type("Rival", "sal")
   expect tab.texts(css("h2")) == ["Eureka! You beat Sal by $2.40."]
   tab.click("Logbook")
-  expect tab.texts(css("tbody td")) == ["No. 8", "68.9%", "$206.70", "Beat Pete"]
+  expect row_cells(tab) == ["No. 8", "68.9%", "$206.70", "Beat Pete"]
 }
 
 // A plain model of who each pan is shown against, from the ticket's words.

@@ -33,10 +33,13 @@ pub fn start_over(tab: BrowserTab) {
 
 pub fn pay_shown(tab: BrowserTab) -> Text { tab.texts(css(".worth"))[0] }
 
+// The cells of the logbook's rows, apart from their buttons.
+pub fn row_cells(tab: BrowserTab) -> List<Text> { tab.texts(css("tbody td:not(:last-child)")) }
+
 // The logbook's totals, and then its rows.
 pub fn read_logbook(tab: BrowserTab) -> Text {
   tab.click("Logbook")
-  cells = tab.texts(css("dd, tbody td"))
+  cells = tab.texts(css("dd")) + row_cells(tab)
   tab.click("Close")
   cells.join(" | ")
 }

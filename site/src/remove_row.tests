@@ -1,0 +1,143 @@
+import test_tabs { BrowserTab, css }
+import ./playing { buy_tip, open_pan, pay_shown, row_cells, swirl }
+
+with test_tabs
+
+const key = "panning-for-words"
+const five_noons = ["noon", "noon", "noon", "noon", "noon"]
+
+// What the browser kept of the three games in the first test, before rows could be removed.
+const three_games = `{"rival":"pete","attempts":[`
+  + `{"number":8,"swirls":["introduces","milkshake","warping","noon","noon"],"tips":[]},`
+  + `{"number":9,"swirls":["noon","noon","noon","noon","noon"],"tips":[]},`
+  + `{"number":10,"swirls":["demographics","noon","noon","noon","noon"],"tips":["demographics"]}`
+  + `],"log":[`
+  + `{"number":8,"yours":{"nuggets":3,"gravel":27},"rival":"pete",`
+  + `"theirs":{"nuggets":3,"gravel":60},"tips":0},`
+  + `{"number":9,"yours":{"nuggets":3,"gravel":197},"rival":"pete",`
+  + `"theirs":{"nuggets":3,"gravel":69},"tips":0},`
+  + `{"number":10,"yours":{"nuggets":3,"gravel":75},"rival":"pete",`
+  + `"theirs":{"nuggets":3,"gravel":75},"tips":1}`
+  + `],"is_muted":false}`
+
+fn open_three_games(number: Int = 10) -> BrowserTab {
+  tab = open_pan("/?pan={number}")
+  tab.store(:local, key, three_games)
+  tab.click("Logbook")
+  tab
+}
+
+// The open logbook's pans, and then its totals.
+fn listed(tab: BrowserTab) -> Text {
+  (tab.texts(css("tbody a")) + tab.texts(css("dd"))).join(", ")
+}
+
+fn remove(tab: BrowserTab, number: Int) {
+  tab.click("Remove pan {number}")
+  tab.click("Remove it")
+}
+
+fn is_asking(tab: BrowserTab) -> Bool { tab.is_visible("Remove it") }
+
+fn has_focus_in_logbook(tab: BrowserTab) -> Bool {
+  tab.count(css("dialog[aria-label='Logbook'] :focus")) == 1
+}
+
+test "Remove asks first, and after a yes the row is gone for good" {
+  set_time_limit(120s)
+  tab = open_pan()
+  swirl(tab, ["introduces", "milkshake", "warping", "noon", "noon"])
+  tab.visit("/?pan=9")
+  swirl(tab, five_noons)
+  tab.visit("/?pan=10")
+  expect buy_tip(tab) == "demographics"
+  swirl(tab, ["demographics", "noon", "noon", "noon", "noon"])
+  tab.click("Logbook")
+
+  tab.click("Remove pan 9")
+  expect tab.is_visible("Remove pan 9 from the logbook?") and tab.is_focused("Keep it")
+  tab.press("escape")
+  expect listed(tab) == "No. 10, No. 9, No. 8, $389.80, 1 of 3" and tab.is_focused("Remove pan 9")
+
+  // Two stray presses of Enter ask and refuse.
+  tab.press("enter")
+  expect is_asking(tab)
+  tab.press("enter")
+  expect listed(tab) == "No. 10, No. 9, No. 8, $389.80, 1 of 3" and not is_asking(tab)
+
+  remove(tab, 9)
+  expect listed(tab) == "No. 10, No. 8, $319.90, 1 of 2"
+  tab.reload()
+  tab.click("Logbook")
+  expect listed(tab) == "No. 10, No. 8, $319.90, 1 of 2"
+  expect row_cells(tab).join(" ")
+    == "No. 10 44.4% $113.20 after 1 tip Lost to Pete No. 8 68.9% $206.70 Beat Pete"
+}
+
+test "a row can be removed by keyboard, and the logbook keeps its order and the focus" {
+  set_time_limit(120s)
+  tab = open_three_games()
+  tab.press_in("Pay", "enter")
+  expect listed(tab) == "No. 9, No. 10, No. 8, $389.80, 1 of 3"
+
+  // After "Result", each row has a link and a button.
+  for _ in 0..7 { tab.press("tab") }
+  expect tab.is_focused("Remove pan 8")
+  for name in ["enter", "tab", "enter"] { tab.press(name) }
+  expect listed(tab) == "No. 9, No. 10, $183.10, 0 of 2" and has_focus_in_logbook(tab)
+}
+
+test "the open pan keeps its swirls, its fee and its verdict when its row is removed" {
+  set_time_limit(120s)
+  tab = open_three_games()
+  remove(tab, 10)
+  expect listed(tab) == "No. 9, No. 8, $276.60, 1 of 2"
+  tab.click("Close")
+  expect tab.texts(css(".side.player b")) == ["demographics", "noon", "noon", "noon", "noon"]
+  expect pay_shown(tab) == "$113.20" and tab.texts(css("h2")) == ["Pete wins by $20.00."]
+  expect tab.texts(css(".scale small"))[0]
+    == "3 nuggets × 44.4% pure − $20.00 for 1 tip · 75 gray left"
+}
+
+test "a removed row doesn't come back when another pan is logged" {
+  set_time_limit(120s)
+  tab = open_three_games()
+  remove(tab, 9)
+  tab.visit("/?pan=11")
+  swirl(tab, five_noons)
+  tab.click("Logbook")
+  expect listed(tab) == "No. 11, No. 10, No. 8, $389.80, 1 of 3"
+}
+
+test "the question goes when another tab removes its row, and stays when it's another row" {
+  set_time_limit(120s)
+  (first, second) = (open_three_games(), open_three_games())
+  second.click("Remove pan 9")
+  remove(first, 9)
+  expect not is_asking(second) and has_focus_in_logbook(second)
+  for tab in [first, second] { expect listed(tab) == "No. 10, No. 8, $319.90, 1 of 2" }
+
+  second.click("Remove pan 8")
+  remove(first, 10)
+  second.click("Remove it")
+  for tab in [first, second] {
+    expect listed(tab) == "$0.00, 0 of 0" and has_focus_in_logbook(tab)
+  }
+}
+
+test "a frozen tab that agrees late removes no other row, and brings none back" {
+  set_time_limit(120s)
+  (missed, left) = each((9, "No. 10, No. 8, $319.90, 1 of 2"), (10, "No. 8, $206.70, 1 of 1"))
+  tab = open_three_games()
+  remove(tab, missed)
+  elsewhere = tab.stored(:local, key)
+  tab.store(:local, key, three_games)
+
+  tab.click("Remove pan 9")
+  tab.store(:local, key, elsewhere, is_heard: false)
+  tab.click("Remove it")
+  expect listed(tab) == left and has_focus_in_logbook(tab)
+  tab.reload()
+  tab.click("Logbook")
+  expect listed(tab) == left
+}

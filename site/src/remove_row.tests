@@ -1,5 +1,5 @@
 import test_tabs { BrowserTab, css }
-import ./playing { buy_tip, open_pan, pay_shown, row_cells, swirl }
+import ./playing { buy_tip, open_pan, pay_shown, row_cells, start_over, swirl, tips_shown }
 
 with test_tabs
 
@@ -140,4 +140,41 @@ test "a frozen tab that agrees late removes no other row, and brings none back" 
   tab.reload()
   tab.click("Logbook")
   expect listed(tab) == left
+}
+
+test "a second try is practice and isn't logged, whenever the row is removed" {
+  set_time_limit(120s)
+  moment = each("before it", "during it", "after it")
+  tab = open_three_games()
+  tab.click("Close")
+  other = open_pan("/?pan=9")
+  other.click("Logbook")
+
+  if moment == "before it" { remove(other, 10) }
+  start_over(tab)
+  if moment == "during it" { remove(other, 10) }
+  tab.click("Ask the assayer")
+  expect tab.value("Your word") == "demographics"
+  expect tips_shown(tab) == [] and pay_shown(tab) == "$69.90"
+  swirl(tab, five_noons)
+  if moment == "after it" { remove(other, 10) }
+
+  expect listed(other) == "No. 9, No. 8, $276.60, 1 of 2"
+  expect tab.texts(css(".practice"))
+    == ["You removed this pan from the logbook, and it won't be logged again."]
+}
+
+test "removing a row doesn't change who its pan is shown against" {
+  set_time_limit(120s)
+  tab = open_three_games(8)
+  tab.click("Close")
+  tab.type("Rival", "sal")
+  tab.click("Logbook")
+  remove(tab, 8)
+  tab.click("Close")
+  expect tab.texts(css("h2")) == ["Eureka! You beat Sal by $2.40."]
+
+  // Sal is now the choice, but the row was against Pete.
+  tab.reload()
+  expect tab.texts(css("h2")) == ["Eureka! You beat Pete by $56.70."]
 }

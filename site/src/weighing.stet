@@ -46,7 +46,11 @@ pub view Weighing() {
     </div>
     if game.first_weighing is some(first) and first.pay() != @yours {
       <p class="practice">
-        "The logbook keeps your first weighing of this pan, {dollars(first.pay().cents())}."
+        if game.has_row(game.number) {
+          "The logbook keeps your first weighing of this pan, {dollars(first.pay().cents())}."
+        } else {
+          "You removed this pan from the logbook, and it won't be logged again."
+        }
       </p>
     }
   </section>

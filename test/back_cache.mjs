@@ -48,4 +48,13 @@ await withTab(async (tab) => {
   await leaveAndComeBack(() => {});
   await tab.until(() => !document.querySelector("dialog"));
   await tab.until(() => document.querySelectorAll(".side.player b").length === 5);
+
+  // So has the one that "Remove" asked, and the row hasn't.
+  await tab.click("Logbook");
+  await tab.until(() => document.querySelector("tbody button"));
+  await tab.click("Remove pan 8");
+  await tab.until(() => document.querySelector("[role=alertdialog]"));
+  await leaveAndComeBack(() => {});
+  await tab.until(() => !document.querySelector("[role=alertdialog]"));
+  await tab.until(() => JSON.parse(localStorage["panning-for-words"]).log.length === 1);
 });

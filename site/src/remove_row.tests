@@ -1,4 +1,4 @@
-import test_tabs { BrowserTab, css }
+import test_tabs { BrowserTab, css, open_blank_tab, wait }
 import ./playing { buy_tip, open_pan, pay_shown, row_cells, start_over, swirl, tips_shown }
 
 with test_tabs
@@ -177,4 +177,53 @@ test "removing a row doesn't change who its pan is shown against" {
   // Sal is now the choice, but the row was against Pete.
   tab.reload()
   expect tab.texts(css("h2")) == ["Eureka! You beat Pete by $56.70."]
+}
+
+fn open_on_touch_screen(width: Int, height: Int, saved: Str) -> BrowserTab {
+  tab = open_blank_tab()
+  tab.add_touch_screen()
+  tab.set_reduced_motion(true)
+  tab.resize(width, height)
+  tab.store(:local, key, saved)
+  tab.visit("/?pan=10")
+  tab.tap("Logbook")
+  tab
+}
+
+test "on a phone, every row can be removed without scrolling sideways" {
+  set_time_limit(120s)
+  tab = open_on_touch_screen(375, 667, three_games)
+  for number in [8, 10, 9] {
+    button = tab.bounding_box("Remove pan {number}")
+    box = tab.bounding_box(css("dialog"))
+    expect button.x >= box.x and button.x + button.width <= box.x + box.width
+    expect box.x >= 0.0 and box.x + box.width <= 375.0
+
+    // Without a pause, the page would take a tap in the same place for half of a double tap.
+    for control in ["Remove pan {number}", "Remove it"] {
+      tab.tap(control)
+      wait(1s)
+    }
+  }
+
+  expect listed(tab) == "$0.00, 0 of 0" and has_focus_in_logbook(tab)
+  expect tab.is_visible("Nothing yet. A pan is logged the first time that it's weighed.")
+  tab.visit("/?pan=8")
+  expect tab.texts(css("h2")) == ["Eureka! You beat Pete by $56.70."]
+}
+
+test "on any screen, the button leaves room for the longest figures" {
+  set_time_limit(120s)
+  longest = `{"log":[{"number":9999,"yours":{"nuggets":3,"gravel":0},"tips":3,`
+    + `"rival":"pete","theirs":{"nuggets":3,"gravel":15}}]}`
+  tab = open_on_touch_screen(1280, 800, longest)
+  expect row_cells(tab) == ["No. 9999", "100.0%", "$240.00 after 3 tips", "Tied with Pete"]
+  for (width, height) in [
+    (1280, 800), (1024, 700), (844, 390), (768, 1024), (667, 375), (320, 568),
+  ] {
+    tab.resize(width, height)
+    parts =
+      [css("dialog"), css(":has(> table)")] + List.filled_by(5, i => css("td:nth-child({i + 1})"))
+    expect (width, parts.filter(part => tab.overflows_horizontally(part))) == (width, [])
+  }
 }

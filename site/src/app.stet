@@ -37,7 +37,7 @@ claim before notebook.Notebook.buy(_, _, _) { dialog.confirm returned true }
 
 // A row only leaves the logbook after a yes to the question that named its pan.
 claim before notebook.Notebook.remove_row(_, number) {
-  last dialog.confirm(title: "Remove pan {number} from the logbook?") returned true
+  dialog.confirm(title: "Remove pan {number} from the logbook?") returned true
 }
 
 type Sheet = help | words | logbook

@@ -158,8 +158,9 @@ pub fn Notebook.remove_row(edit self, number: PanNumber) {
 
   // Nobody gets a second first weighing this way, or has to pay for tips in practice.
   claim every any_pan: PanNumber { @was_logged(any_pan) == (old self).was_logged(any_pan) }
+  claim every any_pan: PanNumber { @entry_for(any_pan) == (old self).entry_for(any_pan) }
 
-  @removed.append(@log.filter(entry => entry.number == number))
+  @removed = @log.filter(entry => entry.number == number) + @removed
   @log.retain(entry => entry.number != number)
 }
 

@@ -1,4 +1,6 @@
+import random
 import test_tabs { BrowserTab, css, open_blank_tab, wait }
+import ./assay { dollars }
 import ./playing { buy_tip, open_pan, pay_shown, row_cells, start_over, swirl, tips_shown }
 
 with test_tabs
@@ -226,4 +228,47 @@ test "on any screen, the button leaves room for the longest figures" {
       [css("dialog"), css(":has(> table)")] + List.filled_by(5, i => css("td:nth-child({i + 1})"))
     expect (width, parts.filter(part => tab.overflows_horizontally(part))) == (width, [])
   }
+}
+
+// A plain model of the logbook, from the ticket's words. A question stays up while the other tab
+// acts.
+test "however two tabs ask and answer, just the agreed rows go, and the totals add up the rest" {
+  set_time_limit(300s)
+  var rng = random.new(each(1, 2, 3))
+  var rows: List<(Int, Int, Bool)> = [(10, 113_20, false), (9, 69_90, false), (8, 206_70, true)]
+  var questions: List<Int?> = [none, none]
+  tabs = [open_three_games(), open_three_games(8)]
+  for turn in 0..30 {
+    at = rng.below(2)
+    tab = tabs[at]
+    if questions[at] is some(number) {
+      match rng.below(3) {
+        0 => tab.click("Keep it")
+        1 => tab.press("escape")
+        else => {
+          tab.click("Remove it")
+          rows.retain(row => row.0 != number)
+          if questions[1 - at] == number { questions[1 - at] = none }
+        }
+      }
+
+      questions[at] = none
+    } else {
+      (number, _, _) = rng.choice(rows) else break
+      tab.click("Remove pan {number}")
+      questions[at] = number
+    }
+
+    totals = [dollars(rows.sum(row => row.1)), "{rows.count(row => row.2)} of {rows.size}"]
+    logbook = (rows.map(row => "No. {row.0}") + totals).join(", ")
+    for i, each_tab in tabs {
+      if questions[i] is some(number) {
+        expect each_tab.is_visible("Remove pan {number} from the logbook?")
+      } else {
+        expect (turn, listed(each_tab), is_asking(each_tab)) == (turn, logbook, false)
+      }
+    }
+  }
+
+  expect rows.size < 3 and pay_shown(tabs[0]) == "$113.20" and pay_shown(tabs[1]) == "$206.70"
 }

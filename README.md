@@ -24,7 +24,7 @@ It's written in Stet, whose pages are experimental. It has only been tried in Ch
 - **Pick a rival.** Pete knows words of up to five letters, Sal up to seven, and Ida of any length.
   You see their score from the start, and can watch their swirls once you've made yours.
 - **There's a pan for each day,** and 9,999 in all. `?pan=8` opens the same one for everybody.
-  Games and a logbook are kept in the browser.
+  Games and a logbook are kept in the browser, and you can remove any row of the logbook.
 
 ## The assayer
 
@@ -59,7 +59,11 @@ It's written in Stet, whose pages are experimental. It has only been tried in Ch
 - The pan keeps its swirls, tips and pay, and still opens by its number.
 - **In every other rule, the pan still counts as logged.** Its player has seen the rival's swirls,
   and only a first weighing is logged, so it's never logged again. The question says so. Erasing it
-  begins practice, and while it's finished it opens against the rival that its row had.
+  begins practice, and while it's finished it opens against the rival that its row had. The
+  ticket didn't say, so this is the owner's to change.
+- Where a second try would say what the logbook keeps, it says that the pan was removed.
+- A tab that has been open since before "Remove" came forgets, when it saves, that removed pans were
+  ever logged. Their rows stay gone, but they can then be logged again.
 
 ## What the brief left open
 
@@ -127,16 +131,20 @@ These are proved, by `stet prove`:
   more wins.
 - Saving a pan keeps its swirls, and leaves every other pan's alone. Its first weighing is logged
   with both scores, the rival who was played and the number of its tips. A save changes no tips, and
-  changes the logbook in no other way. Looking a pan up in the logbook finds an entry of its own, if
-  it has one.
+  changes the logbook in no other way. Looking up a pan's first weighing finds one of its own, if it
+  has a row or its row was removed.
+- Removing a pan's row takes it out of the logbook, and leaves the others as they were, in order. It
+  changes no pan's swirls, tips or first weighing, and no setting. The pan still counts as logged,
+  so no save logs it again, and its tips stay free.
 - Buying adds the word to its pan's tips exactly when the pan has the swirls and tips that it had at
   the offer, isn't logged, and has fewer than three tips, none of them that word. It changes nothing
   else. A tip is free exactly when it has been bought or its pan is logged.
 - Erasing leaves a pan with the swirls that it's told to keep, if it had just those that were named,
   and otherwise changes nothing. The tips go too exactly when the pan is logged. It never touches
   another pan, the logbook or the settings, and saving a swirl never empties a pan.
-- The page only erases, or buys, after a yes to a question. That rests on Stet's experimental model
-  of a page.
+- The page only erases, or buys, after a yes to a question. It only asks the notebook to remove a
+  row after a yes to the question that names that pan. Both rest on Stet's experimental model of a
+  page.
 - The number that's picked for "New pan" is never the one that it started from.
 - Only one function asks for a sound, and it asks for none when it's told that the sound is off.
   It's only asked for after the call that saves the swirl. Both rest on Stet's experimental model of
@@ -167,6 +175,9 @@ These are only tested:
   and the offer and the report's rows on four.
 - That "Start over" and "Retry from here" erase the swirls that they asked about and no others,
   whatever another tab does meanwhile, and that their question goes when the pan changes.
+- That "Earned" and "Won" add up just the rows that are listed, that each "Remove" asks about its own
+  row, and that the question goes when that row does. Drawn sessions in two tabs are compared with a
+  plain model. Other tests check the order, the focus, a frozen tab, Back and six sizes of screen.
 - Which rival a pan is shown against. Drawn sessions in two tabs are compared with a plain model,
   and test/back_cache.mjs tries a page that Chromium kept alive for Back.
 - That unreadable saves are kept, and that their notice stays until it's dismissed.
@@ -197,7 +208,7 @@ All of it is in site/src.
 | Where the stones lie, and how they move | stone, heap, motion |
 | The state | game, replay, lost_games |
 | The canvases | pan_canvas, paint_pan, paint_stone, lettering, river |
-| The rest of the page | app, scales, swirl_form, keyboard, ledger, weighing, hints, tips, report, logbook, start_over, help, wording, sound |
+| The rest of the page | app, scales, swirl_form, keyboard, ledger, weighing, hints, tips, report, logbook, remove_row, start_over, help, wording, sound |
 
 **To add a word,** put it in site/src/words/added: in nouns.txt or verbs.txt if its endings are
 regular, and otherwise in others.txt, with each form written out. It must be 3 to 18 small letters.

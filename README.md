@@ -175,9 +175,10 @@ These are only tested:
   and the offer and the report's rows on four.
 - That "Start over" and "Retry from here" erase the swirls that they asked about and no others,
   whatever another tab does meanwhile, and that their question goes when the pan changes.
-- That "Earned" and "Won" add up just the rows that are listed, that each "Remove" asks about its own
-  row, and that the question goes when that row does. Drawn sessions in two tabs are compared with a
-  plain model. Other tests check the order, the focus, a frozen tab, Back and six sizes of screen.
+- That "Earned" and "Won" add up just the rows that are listed, that each "Remove" asks about its
+  own row, and that the question goes when that row does. Drawn sessions in two tabs are compared
+  with a plain model. Other tests check the order, the focus, a frozen tab, Back and six sizes of
+  screen.
 - Which rival a pan is shown against. Drawn sessions in two tabs are compared with a plain model,
   and test/back_cache.mjs tries a page that Chromium kept alive for Back.
 - That unreadable saves are kept, and that their notice stays until it's dismissed.

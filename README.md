@@ -100,60 +100,65 @@ It's written in Stet, whose pages are experimental. It has only been tried in Ch
 
 ## The rules that it keeps
 
-These are proved, by `stet prove`:
+These are proved, by `stet prove`, of the functions that hold the rules. Where the proofs stop is
+said after the list.
 
 - A swirl washes a word away exactly when they share at least three different letters. What's left
   in a pan is just the words that no swirl washed, by the same rule for gold and for gravel.
 - A pan that's dealt has three golden words and 197 gray ones. For each gray one there's a listed
   word that washes it away and spares all three, which is its hint.
-- No hint in a deal, and no suggestion, is on the list of crude words. That list has the six that
-  the owner named, and the rest are a matter of judgment.
+- No hint or suggestion is on the list of crude words. That list has the six that the owner named,
+  and the rest are a matter of judgment.
 - Hints and rivals' swirls all come from the original list, and every word on it can be swirled.
 - A swirl is accepted exactly when it's listed and fewer than five have been made. One that's
   refused changes nothing. A saved game comes back as its first five listed swirls, in their order.
 - A forecast comes true: the swirl takes that many gray words, and just the nuggets that it names.
   The ledger has each swirl in order, with how much gravel and which nuggets the pan lost by it.
-- A rival's finished pan is the deal that they were given, after five listed swirls, with all its
-  gold. Pete's words have at most five letters, and Sal's seven. That also holds of the pan behind
-  the score that's announced for each.
-- A rival's swirls are given out exactly when the player's pan is the same deal and has had five
-  swirls, and they earn just the score that was announced. The compiler stops the rest of the page
-  from reading a rival's pan, or having a rival play, except by asking for a tip.
+- A rival makes five listed swirls on the player's deal, and loses no gold. Pete's words have at
+  most five letters, and Sal's seven.
+- A rival's swirls are given out exactly when the player has made five on the same deal, and they
+  earn just the score that was announced. The compiler stops the page from reading them directly.
 - The best word is listed, spares the gold that's left and isn't on the list of crude words. No
   other such word washes more, or wins a tie with it, and its count is right. There's none exactly
   when the gold is gone or no such word washes anything. A tip is the same, among the words that
   none of the three rivals swirls on that deal.
-- The report has each swirl in order, with what it washed, and judges it by the rule above against
-  the pan just before it.
-- A pan's weighing counts just the words that are left in it. Purity, worth and pay follow the sums
-  above. Purity is 100% only when there's gold and no gravel, and any gold is worth something. More
-  gold or less gravel is never worth less. With no tips the pay is the worth, and the pan that pays
-  more wins.
-- Saving a pan keeps its swirls, and leaves every other pan's alone. Its first weighing is logged
-  with both scores, the rival who was played and the number of its tips. A save changes no tips, and
-  changes the logbook in no other way. Looking up a pan's first weighing finds one of its own, if it
-  has a row or its row was removed.
-- Removing a pan's row takes it out of the logbook, and leaves the others as they were, in order. It
-  changes no pan's swirls, tips or first weighing, and no setting. The pan still counts as logged,
-  so no save logs it again, and its tips stay free.
-- Buying adds the word to its pan's tips exactly when the pan has the swirls and tips that it had at
-  the offer, isn't logged, and has fewer than three tips, none of them that word. It changes nothing
-  else. A tip is free exactly when it has been bought or its pan is logged.
-- Erasing leaves a pan with the swirls that it's told to keep, if it had just those that were named,
-  and otherwise changes nothing. The tips go too exactly when the pan is logged. It never touches
-  another pan, the logbook or the settings, and saving a swirl never empties a pan.
-- The page only erases, or buys, after a yes to a question. It only asks the notebook to remove a
-  row after a yes to the question that names that pan. Both rest on Stet's experimental model of a
-  page.
-- The number that's picked for "New pan" is never the one that it started from.
-- Only one function asks for a sound, and it asks for none when it's told that the sound is off.
-  It's only asked for after the call that saves the swirl. Both rest on Stet's experimental model of
-  a page.
+- The report has each swirl in order, with what it washed. It judges each against the best word for
+  the pan just before it, as "The assayer" says.
+- A weighing counts just the words that are left. Purity is the gold's share of the weight, rounded
+  down to a tenth of a percent, so it's 100% only with gold and no gravel. Each nugget is worth $1
+  for each percent. Any gold is worth something, and more gold or less gravel is never worth less.
+- The pay is the worth less $20 a tip, and never below $0.00. The pan that pays more wins.
+- Saving a pan keeps the swirls that it's given, and changes no other pan and no tips. A first
+  weighing adds one row to the logbook, with both scores, the rival and the number of tips. No other
+  save changes the logbook.
+- Removing a row takes out just that row, and leaves the others in order. It changes no pan's
+  swirls, tips or first weighing, and no setting. The pan still counts as logged, so no save logs it
+  again, and its tips stay free.
+- A tip is free exactly when it has been bought or its pan is logged. Any other is sold exactly when
+  the pan has fewer than three, and its swirls and tips haven't changed since the offer. Buying adds
+  that tip, and changes nothing else.
+- Erasing does nothing if the pan's swirls have changed since the question. Otherwise it leaves the
+  swirls that it's told to keep, and drops the tips exactly when the pan is logged. It never
+  touches another pan, the logbook or the settings.
+- "New pan" never picks the number that it started from.
 
-The proofs stop at those functions. They don't say that the page hands them the right pan, rival or
-switch, or shows their answers. So code that made up a finished pan could get a rival's swirls
-early, and code that never called buy could show a tip for nothing. Nor do they say that dealing, or
-a rival's play, always succeeds: each panics if the word lists leave it no choice.
+These are proved too, but rest on Stet's experimental model of a page:
+
+- The page only erases swirls or buys a tip, in the ways above, after a yes. That the yes was to the
+  right question is only tested.
+- It only removes a row, in the way above, after a yes to the question that names that pan.
+- A swirl's sound is only asked for after the swirl has been handed over for saving. The one
+  function that asks for sounds asks for none when it's told that the sound is off.
+
+Where the proofs stop:
+
+- **It isn't proved that saved games are never lost.** The page could change them without going
+  through those rules. A slip that emptied the logbook without asking, or let a frozen tab save
+  over newer swirls, would pass every proof. Only tests guard against that.
+- It isn't proved that the page gives each rule the right pan, rival or sound setting, or shows its
+  answer. So a slip could show a rival's swirls early, or a tip that wasn't paid for.
+- It isn't proved that dealing, or a rival's play, always succeeds. Each stops with an error if the
+  word lists leave it no choice.
 
 These are only tested:
 
@@ -195,8 +200,8 @@ These are only tested:
   has Chromium stop the audio and refuse to resume it, and fakes Safari's "interrupted". No test
   listens to the sound itself.
 - That tabs share a pan's swirls, even if one was frozen while another played.
-- The exact sum in dollars, the rivals' choice of words, the word endings, the layout of the stones,
-  their motion, and the browser's storage.
+- How amounts are written out, the rivals' choice of words, the word endings, the layout of the
+  stones, their motion, and the browser's storage.
 
 ## The code
 

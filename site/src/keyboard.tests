@@ -1,5 +1,5 @@
 import random
-import test_tabs { BrowserTab, css }
+import test_tabs { BrowserTab, css, open_blank_tab }
 import ./playing { open_pan, swirl }
 
 with test_tabs
@@ -69,4 +69,45 @@ fn edits(tab: BrowserTab, start: Str, presses: [Str], on_page: Bool) -> List<Tex
 
     tab.value("Your word")
   })
+}
+
+// The window is short enough to scroll, and tall enough to show every key.
+fn open_phone() -> BrowserTab {
+  tab = open_blank_tab()
+  tab.add_touch_screen()
+  tab.set_reduced_motion(true)
+  tab.resize(375, 812)
+  tab.visit("/?pan=8")
+  tab
+}
+
+fn touch(tab: BrowserTab, target: Str, finger: Int) {
+  tab.finger_down(target, 15.0, 20.0, finger: finger)
+}
+
+test "two thumbs that overlap drop no letter, a swipe types none, and a mouse types one" {
+  set_time_limit(120s)
+  tab = open_phone()
+  for i, letter in "milkshake".bytes {
+    touch(tab, key("{Char(letter)}"), 1 + i % 2)
+    if i > 0 { tab.finger_up(finger: 2 - i % 2) }
+  }
+
+  tab.finger_up(finger: 1)
+  expect tab.value("Your word") == "milkshake"
+
+  touch(tab, key("s"), 1)
+  touch(tab, "Erase", 2)
+  tab.finger_up(finger: 2)
+  tab.finger_up(finger: 1)
+  expect tab.value("Your word") == "milkshake"
+
+  top = tab.bounding_box(css("#pan")).y
+  touch(tab, key("g"), 1)
+  tab.finger_move(key("g"), 15.0, -80.0)
+  tab.finger_up()
+  expect tab.bounding_box(css("#pan")).y < top - 40.0 and tab.value("Your word") == "milkshake"
+
+  tab.click(key("s"))
+  expect tab.value("Your word") == "milkshakes"
 }

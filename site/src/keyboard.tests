@@ -111,3 +111,87 @@ test "two thumbs that overlap drop no letter, a swipe types none, and a mouse ty
   tab.click(key("s"))
   expect tab.value("Your word") == "milkshakes"
 }
+
+// Up to three fingers land, slip a little and lift in any order, with a mouse joining in. Returns
+// what they meant to press, in the order that they pressed it.
+fn drum(tab: BrowserTab, edit rng: random.Rng) -> List<Text> {
+  names = ["q", "p", "p", "m", "backspace"]
+  var pressed = List<Text>(), held = List<(Int, Text)>()
+  for _ in 0..12 {
+    name = names[rng.below(names.size)]
+    target = if name == "backspace" { "Erase" } else { key(name) }
+    finger = 1 + rng.below(3)
+    if held.find_where(it => it.0 == finger) is some(at) {
+      slip = F64(rng.below(13) - 6)
+      tab.finger_move(held.remove(at).1, 15.0 + slip, 20.0 - slip, finger: finger)
+      tab.finger_up(finger: finger)
+      continue
+    }
+
+    pressed.push(name)
+    if rng.below(6) == 0 {
+      tab.click(target)
+    } else {
+      touch(tab, target, finger)
+      held.push((finger, target))
+    }
+  }
+
+  for (finger, _) in held { tab.finger_up(finger: finger) }
+  pressed
+}
+
+// Each round starts with the caret in the middle of the field, or with a selection there.
+test "however taps overlap, they edit the field as real keys would, in the order of touching" {
+  set_time_limit(300s)
+  var rng = random.new(each(1, 2, 3))
+  (phone, desktop) = (open_phone(), open_pan())
+  nearly_full = "abcdefghijklmnopqrstuv"
+  for (start, move) in [
+    ("", "end"),
+    ("stong", "left"),
+    ("stong", "shift+left"),
+    (nearly_full, "left"),
+  ] {
+    for tab in [phone, desktop] {
+      tab.type("Your word", start)
+      for name in ["left", move] { tab.press(name) }
+    }
+
+    pressed = drum(phone, edit rng)
+    for name in pressed { desktop.press(name) }
+    expect (pressed, phone.value("Your word")) == (pressed, desktop.value("Your word"))
+  }
+}
+
+test "a touch that turns out to be no tap types nothing, and doesn't take other taps with it" {
+  set_time_limit(120s)
+  ending = each("up", "sideways", "there and back", "interrupted")
+  tab = open_phone()
+  touch(tab, key("g"), 1)
+  touch(tab, key("o"), 2)
+  tab.finger_up(finger: 2)
+  match ending {
+    "up" => tab.finger_move(key("g"), 15.0, -20.0)
+    "sideways" => tab.finger_move(key("g"), -25.0, 20.0)
+    "there and back" => for y in [-20.0, 20.0] { tab.finger_move(key("g"), 15.0, y) }
+    else => tab.cancel_touch()
+  }
+
+  if ending != "interrupted" { tab.finger_up() }
+  tab.tap(key("n"))
+  expect tab.value("Your word") == "on"
+}
+
+// The key's dot goes with the nugget, from under the finger that's on it.
+test "a key that's held while the pan changes doesn't hold up later taps" {
+  set_time_limit(120s)
+  tab = open_phone()
+  dot = tab.bounding_box(css("[aria-label^='k:'] .flecks i"))
+  box = tab.bounding_box(key("k"))
+  tab.finger_down(key("k"), dot.x - box.x + 3.0, dot.y - box.y + 3.0)
+  swirl(tab, ["lucky"])
+  tab.finger_up()
+  tab.tap(key("i"))
+  expect tab.value("Your word") == "ki"
+}

@@ -15,7 +15,9 @@ It's written in Stet, whose pages are experimental. It has only been tried in Ch
 - **Type a word, and look before you swirl.** Gravel that would go turns blue, and gold that would
   go turns red. Nothing stops you from swirling it anyway.
 - **The keys are a chart.** A fuller key is in more of the gravel, a dot is a nugget that has its
-  letter, and a red key would cost you a nugget.
+  letter, and a red key would cost you a nugget. Taps count in the order that the keys were touched,
+  even if they overlap, so a key that's held keeps later ones waiting. A finger that moves more than
+  15 pixels is swiping, and types nothing.
 - **Click a gray word** for a swirl that removes it and spares the gold. "List the words" gives the
   same hints without a pointer.
 - **Ask the assayer** when you're stuck. He sells the best word for your pan at $20, up to three
@@ -141,6 +143,9 @@ said after the list.
   swirls that it's told to keep, and drops the tips exactly when the pan is logged. It never
   touches another pan, the logbook or the settings.
 - "New pan" never picks the number that it started from.
+- Taps wait in the order that they began, and each is given out once, as soon as its own finger and
+  all before it have lifted. Dropping a swipe drops no other finger's tap. Telling a swipe from a
+  tap, and hearing the fingers, are only tested.
 
 These are proved too, but rest on Stet's experimental model of a page:
 
@@ -175,7 +180,9 @@ These are only tested:
 - That on pan 8, no word of any rival is in the page's text, tooltips or labels before the weighing,
   and that playing Sal's words yourself earns exactly Sal's score. On other pans, a hint or a gray
   word may happen to be one that a rival plays.
-- That a hint goes when its pan does, and that the page's keys edit the field as real ones do.
+- That a hint goes when its pan does, and that the page's keys edit the field as real ones do, under
+  up to three fingers at once. test/thumbs.mjs adds fingers that slip, and a screen reader's bare
+  clicks. All of these touches are emulated.
 - That the keys, the dialogs' titles and the weighing's focus are in sight on seven sizes of screen,
   and the offer and the report's rows on four.
 - That "Start over" and "Retry from here" erase the swirls that they asked about and no others,
@@ -212,7 +219,7 @@ All of it is in site/src.
 | The rules, with their claims | word, lexicon, crude, deal, pan, assay, assayer, rival, opponent, notebook |
 | The word lists | words/, with inflection for their endings |
 | Where the stones lie, and how they move | stone, heap, motion |
-| The state | game, replay, lost_games |
+| The state | game, replay, taps, lost_games |
 | The canvases | pan_canvas, paint_pan, paint_stone, lettering, river |
 | The rest of the page | app, scales, swirl_form, keyboard, ledger, weighing, hints, tips, report, logbook, remove_row, start_over, help, wording, sound |
 

@@ -20,6 +20,9 @@
   touch-action: manipulation;
 }
 
+/* A touch ends on the element where it began, so that can't be a dot, which may have gone. */
+.keys button * { pointer-events: none }
+
 .keys button:active { translate: 0 1px }
 .keys b { position: relative; font: 700 1.05rem var(--font-words) }
 .keys .erase { width: 16%; padding: 0 }

@@ -112,32 +112,30 @@ test "two thumbs that overlap drop no letter, a swipe types none, and a mouse ty
   expect tab.value("Your word") == "milkshakes"
 }
 
-// Up to three fingers land, slip a little and lift in any order, with a mouse joining in. Returns
-// what they meant to press, in the order that they pressed it.
+// Up to three fingers land and lift in any order, with a mouse joining in. Returns what they meant
+// to press, in the order that they pressed it. test/thumbs.mjs has fingers that slip.
 fn drum(tab: BrowserTab, edit rng: random.Rng) -> List<Text> {
   names = ["q", "p", "p", "m", "backspace"]
-  var pressed = List<Text>(), held = List<(Int, Text)>()
+  var pressed = List<Text>(), held = Set<Int>()
   for _ in 0..12 {
-    name = names[rng.below(names.size)]
-    target = if name == "backspace" { "Erase" } else { key(name) }
     finger = 1 + rng.below(3)
-    if held.find_where(it => it.0 == finger) is some(at) {
-      slip = F64(rng.below(13) - 6)
-      tab.finger_move(held.remove(at).1, 15.0 + slip, 20.0 - slip, finger: finger)
+    if held.swap_remove(finger) {
       tab.finger_up(finger: finger)
       continue
     }
 
+    name = names[rng.below(names.size)]
+    target = if name == "backspace" { "Erase" } else { key(name) }
     pressed.push(name)
     if rng.below(6) == 0 {
       tab.click(target)
     } else {
       touch(tab, target, finger)
-      held.push((finger, target))
+      held.add(finger)
     }
   }
 
-  for (finger, _) in held { tab.finger_up(finger: finger) }
+  for finger in held { tab.finger_up(finger: finger) }
   pressed
 }
 

@@ -4,6 +4,7 @@ import widgets/combobox
 import ./game
 import ./keyboard { Keyboard }
 import ./pan { swirls_allowed }
+import ./taps { Key }
 import ./word { Word, letters_to_wash }
 import ./wording
 
@@ -28,20 +29,23 @@ pub view SwirlForm() {
     @list.start_over()
   }
 
-  fn type_letter(letter: Char) {
-    (before, _, after) = cut_at_selection()
-    if before.char_count() + after.char_count() < longest_entry {
-      retype_around_caret("{before}{letter}", after)
+  // The field's caret only moves once the page is drawn, so keys that come together make one edit.
+  fn press(keys: [Key]) {
+    var (before, selected, after) = cut_at_selection()
+    var has_acted = false
+    for key in keys {
+      match key {
+        :letter(_) if before.char_count() + after.char_count() >= longest_entry => continue
+        :letter(letter) => before.push_char(letter)
+        :erase => if selected.is_empty() {
+          before = before.first_chars(max(before.char_count() - 1, 0))
+        }
+      }
+
+      (selected, has_acted) = ("", true)
     }
-  }
 
-  fn erase() {
-    (before, selected, after) = cut_at_selection()
-    kept = if selected.is_empty() { max(before.char_count() - 1, 0) } else { before.char_count() }
-    retype_around_caret(before.first_chars(kept), after)
-  }
-
-  fn retype_around_caret(before: Str, after: Str) {
+    if not has_acted { return }
     retype(before + after)
     Window.place_caret("word", before)
   }
@@ -79,7 +83,7 @@ pub view SwirlForm() {
       <button class="primary">"Swirl"</button>
     </div>
     <Forecast/>
-    <Keyboard pan={game.pan} draft={game.draft} on.letter={type_letter(value)} on.erase={erase()}/>
+    <Keyboard pan={game.pan} draft={game.draft} on.press={press(value)}/>
   </form>
 }
 

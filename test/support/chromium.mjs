@@ -1,5 +1,5 @@
-// Opens the built site in Chromium, for what a page test can't reach: its audio, and the cache that
-// Back uses.
+// Opens the built site in Chromium, for what a page test can't reach, such as its audio and the
+// cache that Back uses.
 import { spawn } from "node:child_process";
 import { once } from "node:events";
 import { existsSync, mkdtempSync, readFileSync, writeFileSync } from "node:fs";
@@ -49,6 +49,8 @@ function connect(browser) {
 
 function tabOf(origin, send) {
   const tab = {
+    send,
+
     // Calls `code` in the page. It counts as a gesture of the player's.
     async run(code, ...args) {
       const expression = `(${code})(...${JSON.stringify(args)})`;

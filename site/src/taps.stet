@@ -1,0 +1,79 @@
+// The order of the taps on the page's keys. A touch isn't known to be a tap until its finger lifts,
+// so the taps that began after it wait until then.
+
+// A finger that goes more pixels than this is swiping. It's where Chromium begins to scroll.
+const longest_slip = 15.0
+
+pub type Key = letter(Char) | erase
+
+// A finger's id may be given to another as soon as it has lifted.
+pub data Finger { id: Int, x: F64, y: F64 }
+
+// `held_by` is the finger as it landed, and is none once the press is sure to count.
+data Press { key: Key, held_by: Finger? }
+
+pub type Taps { presses: List<Press> = [] }
+
+pub fn Taps.new() -> Taps { Taps {} }
+
+fn Press.is_held_by(self, id: Int) -> Bool { @held_by?.id == id }
+
+pub fn Taps.click(edit self, key: Key) {
+  claim identical(@presses, old @presses + [Press { key, held_by: none }])
+
+  @presses.push(Press { key, held_by: none })
+}
+
+pub fn Taps.touch(edit self, key: Key, finger: Finger) {
+  claim identical(@presses, old @presses + [Press { key, held_by: finger }])
+
+  @presses.push(Press { key, held_by: finger })
+}
+
+pub fn Taps.move(edit self, finger: Finger) {
+  claim identical(@presses, old @presses)
+    or identical(@presses, (old @presses).filter(press => not press.is_held_by(finger.id)))
+
+  landed = @presses.first_where(press => press.is_held_by(finger.id))?.held_by else return
+  if (finger.x - landed.x).hypot(finger.y - landed.y) > longest_slip { @cancel(finger.id) }
+}
+
+pub fn Taps.cancel(edit self, id: Int) {
+  claim identical(@presses, (old @presses).filter(press => not press.is_held_by(id)))
+
+  @presses.retain(press => not press.is_held_by(id))
+}
+
+pub fn Taps.cancel_held(edit self) {
+  claim identical(@presses, (old @presses).filter(press => press.held_by is none))
+
+  @presses.retain(press => press.held_by is none)
+}
+
+pub fn Taps.lift(edit self, id: Int) {
+  claim @presses.size == old @presses.size
+  claim every i, press in old @presses {
+    @presses[i].key == press.key
+      and identical(@presses[i].held_by, if press.is_held_by(id) { none } else { press.held_by })
+  }
+
+  for edit press in @presses {
+    if press.is_held_by(id) { press.held_by = none }
+  }
+}
+
+// Gives up the keys that can now be typed.
+pub fn Taps.take_ready(edit self) -> List<Key> {
+  // No key is lost, typed twice or typed out of turn.
+  claim result + @presses.map(press => press.key) == (old @presses).map(press => press.key)
+  claim identical(@presses, (old @presses)[result.size..])
+
+  // None is typed while it might still be a swipe, and none waits longer than it has to.
+  claim every i in 0..result.size { (old @presses)[i].held_by is none }
+  claim if @presses.first() is some(next) { next.held_by is not none }
+
+  count = @presses.find_where(press => press.held_by is not none) else @presses.size
+  ready = @presses[..count].map(press => press.key)
+  @presses.remove_range(0, count)
+  ready
+}

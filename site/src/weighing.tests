@@ -1,9 +1,10 @@
 import test_tabs { BrowserTab, css, role, wait }
-import ./playing { mentions, open_pan, pan_label, start_over, swirl }
+import ./playing { buy_tip, mentions, open_pan, pan_label, start_over, swirl }
 
 with test_tabs
 
 const middling_game = ["strong", "medial", "whisper", "clay", "noon"]
+const first_game = ["introduces", "milkshake", "warping", "noon", "noon"]
 const petes_game = ["arise", "crone", "outer", "ailed", "tails"]
 const sals_game = ["orients", "audible", "hackers", "placing", "lawsuit"]
 const idas_game = ["introduces", "milkshake", "warping", "fellowship", "subatomic"]
@@ -129,6 +130,51 @@ test "the copied result has the figures and a link, and none of the words" {
   expect lines[..3]
     == ["Panning for Words, No. 8", "🟡🟡⚫ 32.5% pure, $65.00", "Greenhorn Pete made $150.00"]
   expect lines.size == 4 and lines[3].starts_with("http") and lines[3].ends_with("/?pan=8")
+}
+
+fn copy_result(tab: BrowserTab) -> List<Text> {
+  tab.click("Copy result")
+  (tab.copied() else "").lines().map(line => copy line)
+}
+
+test "a result from practice says so, unless it's the same as the first" {
+  set_time_limit(120s)
+  tab = open_pan()
+  swirl(tab, first_game)
+  first = copy_result(tab)
+  expect first[1] == "🟡🟡🟡 68.9% pure, $206.70"
+
+  start_over(tab)
+  for tip in ["reproductions", "milkshakes", "wrappings", "conflicts", "brought"] {
+    tab.click("Ask the assayer")
+    expect tab.value("Your word") == tip
+    tab.press("enter")
+  }
+
+  for _ in 0..2 {
+    expect copy_result(tab)
+      == [first[0], "🟡🟡🟡 81.0% pure, $243.00 (practice)", first[2], first[3]]
+    tab.reload()
+  }
+
+  start_over(tab)
+  swirl(tab, first_game)
+  expect copy_result(tab) == first
+}
+
+test "the same swirls without their tip's fee are practice, even if the row was removed" {
+  set_time_limit(120s)
+  words = ["demographics", "noon", "noon", "noon", "noon"]
+  tab = open_pan("/?pan=10")
+  expect buy_tip(tab) == words[0]
+  swirl(tab, words)
+  expect copy_result(tab)[1] == "🟡🟡🟡 44.4% pure, $113.20 after 1 tip"
+  for button in ["Logbook", "Remove pan 10", "Remove it", "Close"] { tab.click(button) }
+  expect copy_result(tab)[1] == "🟡🟡🟡 44.4% pure, $113.20 after 1 tip"
+
+  start_over(tab)
+  swirl(tab, words)
+  expect copy_result(tab)[1] == "🟡🟡🟡 44.4% pure, $133.20 (practice)"
 }
 
 test "on a phone, watching the rival brings the pan back into sight" {

@@ -17,7 +17,8 @@ pub view Weighing() {
     skip if running
 
     link = "{window.location.origin}{window.location.pathname}?pan={game.number}"
-    if await Clipboard.write("{wording.boast(game.number, @yours, @theirs, game.rival)}\n{link}") {
+    boast = wording.boast(game.number, @yours, game.first_weighing?.pay(), @theirs, game.rival)
+    if await Clipboard.write("{boast}\n{link}") {
       toasts.show("Copied, with a link to this pan.", kind: :success)
     } else {
       toasts.show("This browser wouldn't copy it.", kind: :error)

@@ -177,6 +177,31 @@ test "the same swirls without their tip's fee are practice, even if the row was 
   expect copy_result(tab)[1] == "🟡🟡🟡 44.4% pure, $133.20 (practice)"
 }
 
+// The saved game leaves no gold and 153 gray words. Two of the rows that differ pay just the same.
+test "a saved game is marked as practice exactly when it differs from its pan's first weighing" {
+  set_time_limit(120s)
+  attempt = `{"number":8,"swirls":["royal","luck","agate","noon","noon"]}`
+  other_row = row_of(9, 3, 27, 0)
+  tab = open_pan()
+  for (nuggets, gravel, tips, mark) in [
+    (0, 153, 0, ""), (1, 153, 0, " (practice)"), (0, 152, 0, " (practice)"),
+    (0, 153, 1, " (practice)"),
+  ] {
+    for list in ["log", "removed"] {
+      rows = "\"{list}\":[{other_row},{row_of(8, nuggets, gravel, tips)}]"
+      tab.store(:local, "panning-for-words", "\{\"attempts\":[{attempt}],{rows}}")
+      tab.reload()
+      expect (rows, copy_result(tab)[1]) == (rows, "⚫⚫⚫ 0.0% pure, $0.00{mark}")
+    }
+  }
+}
+
+fn row_of(number: Int, nuggets: Int, gravel: Int, tips: Int) -> Text {
+  yours = "\{\"nuggets\":{nuggets},\"gravel\":{gravel}}"
+  "\{\"number\":{number},\"yours\":{yours},\"tips\":{tips},"
+    + `"rival":"sal","theirs":{"nuggets":3,"gravel":28}}`
+}
+
 test "on a phone, watching the rival brings the pan back into sight" {
   set_time_limit(120s)
   tab = open_pan()

@@ -49,11 +49,25 @@ pub table habit(rival: Rival) -> Str {
 }
 
 // A result to paste to a friend. It gives none of the words away.
-pub fn boast(number: Int, yours: Pay, theirs: Assay, rival: Rival) -> Text {
-  nuggets = "🟡".repeat(yours.assay.nuggets) + "⚫".repeat(gold_count - yours.assay.nuggets)
+pub fn boast(number: Int, yours: Pay, first: Pay?, theirs: Assay, rival: Rival) -> Text {
   """
     Panning for Words, No. {number}
-    {nuggets} {percent(yours.assay.purity())} pure, {takings(yours.cents(), yours.tips)}
+    {score_line(yours, first)}
     {rival.full_name} made {dollars(theirs.cents())}
     """
+}
+
+fn score_line(yours: Pay, first: Pay?) -> Text {
+  // A friend who sees no mark is reading the pan's first weighing.
+  claim if first is some(logged) and not result.ends_with(" (practice)") {
+    yours.assay.nuggets == logged.assay.nuggets
+      and yours.assay.gravel == logged.assay.gravel
+      and yours.tips == logged.tips
+  }
+
+  // Nor is a first try ever passed off as practice.
+  claim if first is none or first == yours { not result.ends_with(" (practice)") }
+
+  nuggets = "🟡".repeat(yours.assay.nuggets) + "⚫".repeat(gold_count - yours.assay.nuggets)
+  "{nuggets} {percent(yours.assay.purity())} pure, {takings(yours.cents(), yours.tips)}"
 }

@@ -47,6 +47,9 @@ It's written in Stet, whose pages are experimental. It has only been tried in Ch
   through, even with no swirls.
 - **Practice** begins when any swirl of a logged pan is erased. The old tips and fees go, and from
   then on a tip goes straight into the field, free, unlimited and not kept. The row never changes.
+- **A copied result's** second line ends with " (practice)" if its nuggets, its number of gray words
+  left or its number of tips differ from the pan's first weighing, even if that row was removed.
+  Otherwise it tells the first try's result, and has no mark.
 - **The report** on a weighed pan sets each swirl beside the best word for the pan just before it,
   which may be a rival's. It says "Nothing to gain" if there was none, or "Best" if the swirl lost
   no gold and washed at least as many. It closes if the pan or its swirls change.
@@ -130,6 +133,8 @@ said after the list.
   down to a tenth of a percent, so it's 100% only with gold and no gravel. Each nugget is worth $1
   for each percent. Any gold is worth something, and more gold or less gravel is never worth less.
 - The pay is the worth less $20 a tip, and never below $0.00. The pan that pays more wins.
+- A copied result's line of figures is marked as practice exactly when they differ from the first
+  weighing that it's given. That the page gives it the right one is only tested.
 - Saving a pan keeps the swirls that it's given, and changes no other pan and no tips. A first
   weighing adds one row to the logbook, with both scores, the rival and the number of tips. No other
   save changes the logbook.

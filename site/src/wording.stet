@@ -69,5 +69,6 @@ fn score_line(yours: Pay, first: Pay?) -> Text {
   claim if first is none or first == yours { not result.ends_with(" (practice)") }
 
   nuggets = "🟡".repeat(yours.assay.nuggets) + "⚫".repeat(gold_count - yours.assay.nuggets)
-  "{nuggets} {percent(yours.assay.purity())} pure, {takings(yours.cents(), yours.tips)}"
+  line = "{nuggets} {percent(yours.assay.purity())} pure, {takings(yours.cents(), yours.tips)}"
+  if first is some(logged) and logged != yours { "{line} (practice)" } else { line }
 }

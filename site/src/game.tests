@@ -118,6 +118,51 @@ test "after midnight a new tab opens the new pan, and so does one that has no ga
   expect tab.title() == "Panning for Words, No. {reloaded}"
 }
 
+// The tab goes to another page of the site, which stands for any other.
+fn visit_afresh(tab: BrowserTab, address: Str) {
+  tab.visit("/?pan=500")
+  tab.visit(address)
+}
+
+test "a bookmark opens today's pan, in a tab that has an earlier day's unfinished game" {
+  set_time_limit(120s)
+  tab = open_late(each("/", "/?pan=59"))
+  swirl(tab, ["noon"])
+  pass_midnight(tab)
+  visit_afresh(tab, "/")
+  expect tab.title() == "Panning for Words, No. 60" and swirled(tab) == []
+  tab.visit("/?pan=59")
+  expect swirled(tab) == ["noon"]
+}
+
+test "a bookmark opens today's pan, days after a reload kept an old one" {
+  set_time_limit(120s)
+  tab = open_late("/")
+  swirl(tab, ["noon"])
+  pass_midnight(tab)
+  tab.reload()
+  expect tab.title() == "Panning for Words, No. 59" and swirled(tab) == ["noon"]
+  tab.click("Today's pan")
+  swirl(tab, ["noon", "noon", "noon", "noon", "noon"])
+  tab.hide()
+  wait(48h)
+  tab.show()
+  visit_afresh(tab, "/")
+  expect tab.title() == "Panning for Words, No. 62"
+  tab.visit("/?pan=59")
+  expect swirled(tab) == ["noon"]
+}
+
+test "Back from another page returns to yesterday's unfinished game" {
+  set_time_limit(120s)
+  tab = open_late("/")
+  swirl(tab, ["noon"])
+  pass_midnight(tab)
+  tab.visit("/?pan=500")
+  tab.back()
+  expect tab.title() == "Panning for Words, No. 59" and swirled(tab) == ["noon"]
+}
+
 // test/every_deal.stet holds each number to its words, and this holds the page to the same ones.
 test "the page deals the pan that its address names" {
   set_time_limit(120s)

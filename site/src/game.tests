@@ -1,3 +1,4 @@
+import random
 import test_tabs { BrowserTab, css, open_blank_tab, wait }
 import ./playing { buy_tip, open_pan, pan_label, swirl, tips_shown }
 
@@ -161,6 +162,56 @@ test "Back from another page returns to yesterday's unfinished game" {
   tab.visit("/?pan=500")
   tab.back()
   expect tab.title() == "Panning for Words, No. 59" and swirled(tab) == ["noon"]
+}
+
+// A plain model of the tab's history. Each pan is left partway through, so it's there to return to.
+test "whatever a tab has shown, a fresh visit opens today's pan, and a return finds its own" {
+  set_time_limit(300s)
+  var rng = random.new(each(1, 2, 3))
+  var today = 59, history: List<Int> = [59], place = 0
+  tab = open_late("/")
+  for turn in 0..24 {
+    if swirled(tab).is_empty() { swirl(tab, ["noon"]) }
+    if turn % 4 == 0 {
+      tab.hide()
+      wait(24h)
+      tab.show()
+      today += 1
+    }
+
+    var opened: Int? = none
+    match rng.below(8) {
+      0 | 1 if tab.address() != "/" => {
+        tab.visit("/")
+        opened = today
+      }
+      0 | 1 | 2 if history[place] != today - 1 => {
+        tab.visit("/?pan={today - 1}")
+        opened = today - 1
+      }
+      3 if history[place] != today => {
+        tab.click("Today's pan")
+        opened = today
+      }
+      4 if place + 1 < history.size => {
+        tab.forward()
+        place += 1
+      }
+      4 | 5 | 6 if place > 0 => {
+        tab.back()
+        place -= 1
+      }
+      else => tab.reload()
+    }
+
+    if opened is some(fresh) {
+      place += 1
+      history.truncate(place)
+      history.push(fresh)
+    }
+
+    expect (turn, tab.title()) == (turn, "Panning for Words, No. {history[place]}")
+  }
 }
 
 // test/every_deal.stet holds each number to its words, and this holds the page to the same ones.

@@ -86,8 +86,11 @@ It's written in Stet, whose pages are experimental. It has only been tried in Ch
   of rival alone. Picking a rival there shows their score and swirls, and becomes the choice. An
   unfinished pan uses the choice. One that has just been weighed stays against the rival who was
   played, until it's opened again or another is picked in that tab.
-- An address with no number opens today's pan. Past midnight, an open game stays until "Today's pan"
-  is pressed, and Back returns to it. A reload keeps it only if it's partway through.
+- A fresh visit to an address with no number opens today's pan, whatever the tab has shown before.
+  Past midnight, an open game stays until "Today's pan" is pressed, and Back returns to it. A reload
+  keeps it only if it's partway through, and so does a visit or a Back that the browser treats as
+  one. Each such visit in a tab's history keeps its own pan. In a browser without the Navigation
+  API, those that are loaded again share the latest.
 - No hint or suggestion is one of the crude words in site/src/crude.stet. They still count when
   they're typed in full. A rival may swirl one of the milder ones, since their swirls never change.
 - Games are kept in the browser's simple storage, which has no lock. So two tabs that save at almost
@@ -207,7 +210,9 @@ These are only tested:
   test/rival_swirls.stet tries every tenth pan. `stet run --release slow/every_pan.stet` tries them
   all, in about a minute, and isn't part of `stet test`.
 - That four regular families of adverbs and nouns are listed. No test can say what else is missing.
-- That today's pan follows the player's own date, and that an unfinished game outlasts midnight.
+- That today's pan follows the player's own date, that a fresh visit opens it, and that an
+  unfinished game outlasts midnight. Drawn visits, reloads and returns are compared with a plain
+  model, and test/bookmark.mjs tries pages that Chromium kept alive for Back.
 - Which sound each swirl asks for, and that none is asked for while the sound is off. test/audio.mjs
   has Chromium stop the audio and refuse to resume it, and fakes Safari's "interrupted". No test
   listens to the sound itself.
@@ -224,7 +229,7 @@ All of it is in site/src.
 | The rules, with their claims | word, lexicon, crude, deal, pan, assay, assayer, rival, opponent, notebook |
 | The word lists | words/, with inflection for their endings |
 | Where the stones lie, and how they move | stone, heap, motion |
-| The state | game, replay, taps, lost_games |
+| The state | game, history_entry, replay, taps, lost_games |
 | The canvases | pan_canvas, paint_pan, paint_stone, lettering, river |
 | The rest of the page | app, scales, swirl_form, keyboard, ledger, weighing, hints, tips, report, logbook, remove_row, start_over, help, wording, sound |
 

@@ -8,6 +8,7 @@ import tasks
 import time
 import ./assay { Pay }
 import ./deal { Deal, PanNumber, another_number, last_number }
+import ./history_entry
 import ./lexicon { Lexicon }
 import ./lost_games { lost_games_notice }
 import ./notebook { Attempt, Notebook, Terms, pan_of_the_day }
@@ -23,7 +24,6 @@ live notice = lost_games_notice(@saved.is_unreadable)
 
 // This is the pan for an address that names none. It doesn't change at midnight, since Back has to
 // find the game that was left there.
-live last_default = storage.slot("default-pan", 0, area: :session, shows_notice: false)
 var default_number = unfinished_default() else number_for_today()
 
 pub live number: PanNumber = number_in_address() else @default_number
@@ -81,11 +81,17 @@ task hear_of_returns {
   await until false
 }
 
-task remember_the_default { @last_default.set(@default_number) }
+// A page that's reloaded at a numbered address only learns its default once Back leads there.
+task settle_the_default {
+  await until number_in_address() is none
+  @default_number = unfinished_default() else number_for_today()
+  history_entry.remember_pan(@default_number)
+}
 
-// A reload after midnight carries on with yesterday's game, if it's partway through.
+// A reload or Back after midnight carries on with yesterday's game, if it's partway through.
 fn unfinished_default() -> PanNumber? {
-  last = try PanNumber.of(@last_default.value)
+  if not history_entry.is_a_return() { return none }
+  last = try history_entry.remembered_pan()
   swirl_count = @saved.value.swirls(last).size
   has_begun = swirl_count > 0 or not @saved.value.tips(last).is_empty()
   if has_begun and swirl_count < swirls_allowed { last } else { none }

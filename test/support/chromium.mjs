@@ -74,8 +74,10 @@ function tabOf(origin, send) {
 
     showsPan: (number) => tab.until((end) => document.title.endsWith(end), `No. ${number}`),
 
+    visit: (address) => send("Page.navigate", { url: origin + address }),
+
     async openPan(number) {
-      await send("Page.navigate", { url: `${origin}/?pan=${number}` });
+      await tab.visit(`/?pan=${number}`);
       await tab.showsPan(number);
     },
 

@@ -19,19 +19,66 @@ function watchCanvases() {
 
 const nextPaint = () => new Promise((done) => requestAnimationFrame(() => setTimeout(done, 200)));
 
-await withTab(async (tab) => {
-  const features = [{ name: "prefers-reduced-motion", value: "reduce" }];
-  await tab.send("Emulation.setEmulatedMedia", { features });
-  await tab.beforeEachPage(watchCanvases);
-  await tab.openPan(8);
-  for (const word of ["introduces", "milkshake", "warping", "noon", "noon"]) await tab.swirl(word);
+async function look(tab) {
+  await tab.run(nextPaint);
+  return tab.run(() => [...document.querySelectorAll("canvas")].map(pictureOf));
+}
 
-  const look = () => pictureOf(document.getElementById("pan"));
-  await tab.run(nextPaint);
-  const before = await tab.run(look);
-  assert.notEqual(before, 0);
+async function reset(tab) {
+  await tab.run(() => (window.restorations = 0));
   await tab.send("Browser.crashGpuProcess");
-  await tab.until(() => restorations === 3);
-  await tab.run(nextPaint);
-  assert.equal(await tab.run(look), before);
+  await tab.until(() => restorations >= document.querySelectorAll("canvas").length);
+}
+
+async function expectAllToComeBack(tab) {
+  const before = await look(tab);
+  assert.ok(before.length > 0 && !before.includes(0), "a canvas was blank to begin with");
+  await reset(tab);
+  assert.deepEqual(await look(tab), before);
+}
+
+// Each game has a browser of its own, since Chromium gives up after too many crashes.
+const withGame = (swirls, steps) =>
+  withTab(async (tab) => {
+    const features = [{ name: "prefers-reduced-motion", value: "reduce" }];
+    await tab.send("Emulation.setEmulatedMedia", { features });
+    await tab.beforeEachPage(watchCanvases);
+    await tab.openPan(8);
+    for (const word of swirls) await tab.swirl(word);
+    await steps(tab);
+  });
+
+const firstGame = ["introduces", "milkshake", "warping", "noon", "noon"];
+
+// After the weighing, twice.
+await withGame(firstGame, async (tab) => {
+  await expectAllToComeBack(tab);
+  await expectAllToComeBack(tab);
+});
+
+// In play, and then with a word that's typed while the graphics are gone.
+await withGame(["introduces"], async (tab) => {
+  await expectAllToComeBack(tab);
+
+  await tab.send("Input.insertText", { text: "coral" });
+  const withDraft = await look(tab);
+  await tab.run(() => {
+    document.execCommand("selectAll");
+    document.execCommand("delete");
+    const type = () => document.execCommand("insertText", false, "coral");
+    document.getElementById("pan").addEventListener("contextlost", type);
+  });
+  await reset(tab);
+  assert.deepEqual(await look(tab), withDraft);
+});
+
+// During a replay, whose waits are made endless so that its next step can't be what paints the pan.
+await withGame(firstGame, async (tab) => {
+  await tab.run(() => {
+    const { setTimeout } = window;
+    window.setTimeout = (run, ms, ...rest) => setTimeout(run, ms > 1000 ? 1e9 : ms, ...rest);
+  });
+  await tab.click("Watch Pete pan");
+  await tab.until(() => document.getElementById("pan").ariaDescription.startsWith("PETE'S"));
+  await expectAllToComeBack(tab);
 });

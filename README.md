@@ -100,6 +100,8 @@ It's written in Stet, whose pages are experimental. It has only been tried in Ch
 - Saved games that can't be read are set aside whole, and play goes on. A notice says so in every
   tab until it's dismissed, even after a reload. At the next save, the text is moved to the key
   "panning-for-words.unread", and any later ones to "panning-for-words.unread.2" and so on.
+- If the browser resets its graphics, the pan and the river are painted again once it has restored
+  them.
 - If the browser has stopped the audio, the next swirl starts it again, unless the sound is off. If
   the browser refuses, or takes over three seconds, that swirl is silent, and still counts.
 - The list has about 42,000 words in American spelling. It was written for this game and isn't
@@ -185,6 +187,7 @@ These are only tested:
 - The canvas. Tests read every word that it writes, which letters are highlighted, and both lines on
   the rim, through a replay too. In pixels, they check the stones' colors, and that four stones and
   the rim have ink where their letters belong. No test checks a letter's shape.
+  test/graphics_reset.mjs ends Chromium's graphics process, and finds every pixel back afterward.
 - That on pan 8, no word of any rival is in the page's text, tooltips or labels before the weighing,
   and that playing Sal's words yourself earns exactly Sal's score. On other pans, a hint or a gray
   word may happen to be one that a rival plays.

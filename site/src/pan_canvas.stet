@@ -1,4 +1,5 @@
-// The canvas that shows a pan. It's only painted when something changes.
+// The canvas that shows a pan. It's only painted when something changes, or when the browser has
+// reset its graphics.
 import browser
 import ./heap
 import ./lettering { Lettering }
@@ -60,9 +61,10 @@ pub view PanCanvas(pan: Pan, draft: Word, stamp: Str, on.pick: Word) {
     paint_stones(pen, @stones, @highlight)
   }
 
-  fn watch_size(canvas: HTMLCanvasElement) {
+  fn watch(canvas: HTMLCanvasElement) {
     ResizeObserver(_ => @size = (F64(canvas.client_width), F64(canvas.client_height)))
       .observe(canvas)
+    canvas.on_contextrestored(_ => repaint.restart())
   }
 
   // Nothing can be picked while it's moving.
@@ -87,7 +89,7 @@ pub view PanCanvas(pan: Pan, draft: Word, stamp: Str, on.pick: Word) {
       role="img"
       aria-label={describe(pan)}
       aria-description={stamp}
-      on.mount={watch_size(element)}
+      on.mount={watch(element)}
     ></canvas>
   </div>
 }

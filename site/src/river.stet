@@ -1,4 +1,4 @@
-// The river behind the page. Both layers are painted once, and a style sheet makes the light drift.
+// The river behind the page. Both layers are still, and a style sheet makes the light drift.
 import browser
 import math { tau }
 import random
@@ -8,14 +8,27 @@ const height = 1000.0
 
 pub view River() {
   <div class="river" aria-hidden="true">
-    <canvas class="bed" width="1600" height="1000" on.mount={paint_bed(element)}></canvas>
+    <canvas
+      class="bed"
+      width="1600"
+      height="1000"
+      on.mount={await keep_painted(element, paint_bed)}
+    ></canvas>
     <canvas
       class="light-on-water"
       width="800"
       height="1000"
-      on.mount={paint_ripples(element)}
+      on.mount={await keep_painted(element, paint_ripples)}
     ></canvas>
   </div>
+}
+
+// A browser that resets its graphics gives each canvas back blank.
+fn keep_painted(canvas: HTMLCanvasElement, paint: fn(HTMLCanvasElement)) {
+  loop {
+    paint(canvas)
+    _ = await canvas.next_contextrestored()
+  }
 }
 
 fn paint_bed(canvas: HTMLCanvasElement) {

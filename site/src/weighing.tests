@@ -121,6 +121,31 @@ test "picking a swirl, stopping or starting over each ends the replay" {
   }
 }
 
+test "the focus passes to the button that stops a replay and back, unless it's been moved" {
+  set_time_limit(120s)
+  tab = open_pan()
+  swirl(tab, first_game)
+  for _ in 0..11 { tab.press("tab") }
+  expect tab.is_focused("Watch Pete pan")
+  tab.press("enter")
+  expect tab.is_focused("Stop watching")
+  tab.press("enter")
+  expect tab.is_focused("Watch Pete pan")
+  expect tab.attribute(css("#pan"), "aria-description") == "YOUR PAN · No. 8"
+
+  tab.press("enter")
+  wait(13s)
+  expect tab.is_focused("Stop watching")
+  wait(2s)
+  expect tab.is_focused("Watch Pete pan")
+
+  tab.press("enter")
+  tab.press("tab")
+  expect tab.is_focused("Copy result")
+  wait(15s)
+  expect tab.is_visible("Watch Pete pan") and tab.is_focused("Copy result")
+}
+
 test "the copied result has the figures and a link, and none of the words" {
   set_time_limit(120s)
   tab = open_pan()

@@ -1,0 +1,41 @@
+import test_tabs { BrowserTab, css, open_blank_tab, wait }
+import ./playing { saved_game }
+
+with test_tabs
+
+fn open_game(swirls: [Str]) -> BrowserTab {
+  tab = open_blank_tab()
+  tab.set_reduced_motion(true)
+  tab.store(:local, "panning-for-words", saved_game(swirls, tips: ["reproductions"]))
+  tab.visit("/?pan=8")
+  tab.set_frame_rate(2)
+  tab
+}
+
+fn has_focus(tab: BrowserTab) -> Bool { tab.count(css("body :focus")) == 1 }
+
+// This finds the controls by Tab, so it covers any that are added. The wait outlasts a replay.
+test "no button leaves the keyboard without a focus, at once or when its work is done" {
+  set_time_limit(300s)
+  swirls = ["introduces", "milkshake", "warping", "noon", "noon"][..each(4, 5)]
+  var tried = List<Text>(), dropped = List<Text>()
+  loop {
+    tab = open_game(swirls)
+    tab.focus("List the words")
+    for _ in tried { tab.press("tab") }
+    name = tab.name_of(css(":focus"))
+    tried.push(name)
+    if tab.count(css("button:focus")) == 1 {
+      for (key, pause) in [("enter", 0s), ("enter", 0s), ("enter", 15s), ("escape", 0s)] {
+        tab.press(key)
+        wait(pause)
+        if not has_focus(tab) and not dropped.has(name) { dropped.push(name) }
+      }
+    }
+
+    tab.close()
+    if name == "New pan" { break }
+  }
+
+  expect dropped == [] and tried.size > 10
+}

@@ -196,6 +196,8 @@ These are only tested:
   clicks. All of these touches are emulated.
 - That the keys, the dialogs' titles and the weighing's focus are in sight on seven sizes of screen,
   and the offer and the report's rows on four.
+- That no button in the header or on the desk drops the keyboard's focus, and that a replay's keeps
+  it from "Watch" to "Stop watching" and back, unless the player moves it.
 - That "Start over" and "Retry from here" erase the swirls that they asked about and no others,
   whatever another tab does meanwhile, and that their question goes when the pan changes.
 - That "Earned" and "Won" add up just the rows that are listed, that each "Remove" asks about its

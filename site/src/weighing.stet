@@ -35,13 +35,7 @@ pub view Weighing() {
       <Swirls side={:rival} title="{game.rival.nickname}'s swirls"/>
     </div>
     <div class="buttons">
-      if replay.watch_rival.running {
-        <button on.click={replay.show(none)}><Icon name={icons.square}/>"Stop watching"</button>
-      } else {
-        <button class="primary" on.click={replay.watch_rival()}>
-          <Icon name={icons.play}/>"Watch {game.rival.nickname} pan"
-        </button>
-      }
+      <Watch/>
       <button on.click={copy_result()}><Icon name={icons.share_2}/>"Copy result"</button>
       <AssayersReport/>
     </div>
@@ -55,6 +49,23 @@ pub view Weighing() {
       </p>
     }
   </section>
+}
+
+// One button both starts and stops the replay, so that it keeps the focus.
+view Watch() {
+  live is_watching = replay.watch_rival.running
+
+  <button
+    class.primary={not @is_watching}
+    on.click={
+      // A double click mustn't undo itself.
+      if event.click_count > 1 { return }
+      if @is_watching { replay.show(none) } else { replay.watch_rival() }
+    }
+  >
+    <Icon name={if @is_watching { icons.square } else { icons.play }}/>
+    if @is_watching { "Stop watching" } else { "Watch {game.rival.nickname} pan" }
+  </button>
 }
 
 view Swirls(side: Side, title: Str) {

@@ -146,6 +146,14 @@ test "the focus passes to the button that stops a replay and back, unless it's b
   expect tab.is_visible("Watch Pete pan") and tab.is_focused("Copy result")
 }
 
+test "a double click starts a replay, and doesn't also stop it" {
+  set_time_limit(120s)
+  tab = open_pan()
+  swirl(tab, first_game)
+  tab.double_click("Watch Pete pan")
+  expect tab.is_visible("Stop watching")
+}
+
 test "the copied result has the figures and a link, and none of the words" {
   set_time_limit(120s)
   tab = open_pan()
@@ -234,5 +242,9 @@ test "on a phone, watching the rival brings the pan back into sight" {
   swirl(tab, middling_game)
   tab.click("Watch Pete pan")
   wait(1s)
-  expect tab.bounding_box(css("#pan")).y > -1.0
+  expect tab.bounding_box(css("#pan")).y > -1.0 and tab.is_focused("Stop watching")
+
+  // The focus doesn't pull the page away from the pan when the replay ends.
+  wait(14s)
+  expect tab.bounding_box(css("#pan")).y > -1.0 and tab.is_focused("Watch Pete pan")
 }

@@ -64,8 +64,7 @@ It's written in Stet, whose pages are experimental. It has only been tried in Ch
 - The pan keeps its swirls, tips and pay, and still opens by its number.
 - **In every other rule, the pan still counts as logged.** Its player has seen the rival's swirls,
   and only a first weighing is logged, so it's never logged again. The question says so. Erasing it
-  begins practice, and while it's finished it opens against the rival that its row had. The
-  ticket didn't say, so this is the owner's to change.
+  begins practice, and while it's finished it opens against the rival that its row had.
 - Where a second try would say what the logbook keeps, it says that the pan was removed.
 - A tab that has been open since before "Remove" came forgets, when it saves, that removed pans were
   ever logged. Their rows stay gone, but they can then be logged again.

@@ -16,7 +16,11 @@ pub type Taps { presses: List<Press> = [] }
 
 pub fn Taps.new() -> Taps { Taps {} }
 
-fn Press.is_held_by(self, id: Int) -> Bool { @held_by?.id == id }
+fn Press.is_held_by(self, id: Int) -> Bool {
+  claim result == (@held_by is some(finger) and finger.id == id)
+
+  @held_by?.id == id
+}
 
 pub fn Taps.click(edit self, key: Key) {
   claim identical(@presses, old @presses + [Press { key, held_by: none }])

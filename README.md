@@ -17,7 +17,8 @@ It's written in Stet, whose pages are experimental. It has only been tried in Ch
 - **The keys are a chart.** A fuller key is in more of the gravel, a dot is a nugget that has its
   letter, and a red key would cost you a nugget. Taps count in the order that the keys were touched,
   even if they overlap, so a key that's held keeps later ones waiting. A finger that moves more than
-  15 pixels is swiping, and types nothing.
+  15 pixels is swiping, and types nothing. "Swirl" isn't one of the keys, so a tap on it that
+  overlaps another does nothing.
 - **Click a gray word** for a swirl that removes it and spares the gold. "List the words" gives the
   same hints without a pointer.
 - **Ask the assayer** when you're stuck. He sells the best word for your pan at $20, up to three
@@ -66,8 +67,6 @@ It's written in Stet, whose pages are experimental. It has only been tried in Ch
   and only a first weighing is logged, so it's never logged again. The question says so. Erasing it
   begins practice, and while it's finished it opens against the rival that its row had.
 - Where a second try would say what the logbook keeps, it says that the pan was removed.
-- A tab that has been open since before "Remove" came forgets, when it saves, that removed pans were
-  ever logged. Their rows stay gone, but they can then be logged again.
 
 ## What the brief left open
 
@@ -95,7 +94,8 @@ It's written in Stet, whose pages are experimental. It has only been tried in Ch
 - Games are kept in the browser's simple storage, which has no lock. So two tabs that save at almost
   the same moment can lose a swirl or a tip, even on different pans. A browser that's killed can
   lose a minute of saves, and one whose storage is full keeps them only until a reload. A tab that
-  has been open since before the assayer came drops all tips, and their fees, when it saves.
+  has been open since before the assayer came, or before "Remove" did, saves nothing, and warns that
+  it couldn't.
 - Saved games that can't be read are set aside whole, and play goes on. A notice says so in every
   tab until it's dismissed, even after a reload. At the next save, the text is moved to the key
   "panning-for-words.unread", and any later ones to "panning-for-words.unread.2" and so on.

@@ -3,7 +3,7 @@ import test_tabs { css, open_blank_tab, role }
 import ./deal { Deal }
 import ./helpers { would_wash }
 import ./lexicon { Lexicon }
-import ./playing { open_pan, pan_label, start_over, swirl }
+import ./playing { Device, open_pan, pan_label, start_over, swirl }
 
 with test_tabs
 
@@ -147,11 +147,7 @@ test "the help's examples follow the rule" {
 
 test "on a phone, the pan and all the keys fit on one screen" {
   set_time_limit(120s)
-  tab = open_blank_tab()
-  tab.add_touch_screen()
-  tab.resize(390, 800)
-  tab.set_frame_rate(2)
-  tab.visit("/?pan=8")
+  tab = open_pan(device: Device { size: (390, 800), has_touch: true })
   erase = tab.bounding_box("Erase")
   expect tab.bounding_box(css("#pan")).y >= 0.0 and erase.y + erase.height <= 800.0
   expect not tab.overflows_horizontally(css("html"))

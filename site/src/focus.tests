@@ -1,16 +1,7 @@
 import test_tabs { BrowserTab, css, open_blank_tab, wait }
-import ./playing { saved_game }
+import ./playing { open_pan, saved_game, still_desktop }
 
 with test_tabs
-
-fn open_game(swirls: [Str]) -> BrowserTab {
-  tab = open_blank_tab()
-  tab.set_reduced_motion(true)
-  tab.store(:local, "panning-for-words", saved_game(swirls, tips: ["reproductions"]))
-  tab.visit("/?pan=8")
-  tab.set_frame_rate(2)
-  tab
-}
 
 fn has_focus(tab: BrowserTab) -> Bool { tab.count(css("body :focus")) == 1 }
 
@@ -20,7 +11,7 @@ test "no button leaves the keyboard without a focus, at once or when its work is
   swirls = ["introduces", "milkshake", "warping", "noon", "noon"][..each(4, 5)]
   var tried = List<Text>(), dropped = List<Text>()
   loop {
-    tab = open_game(swirls)
+    tab = open_pan(saved: saved_game(swirls, tips: ["reproductions"]), device: still_desktop)
     tab.focus("List the words")
     for _ in tried { tab.press("tab") }
     name = tab.name_of(css(":focus"))

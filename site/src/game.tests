@@ -1,6 +1,6 @@
 import random
 import test_tabs { BrowserTab, css, open_blank_tab, wait }
-import ./playing { buy_tip, open_pan, pan_label, swirl, tips_shown }
+import ./playing { Device, buy_tip, open_pan, pan_label, swirl, tips_shown }
 
 with test_tabs
 
@@ -21,10 +21,7 @@ test "an address with no pan, or an impossible one, opens today's" {
 test "today's pan follows the player's own date, in a tab that's left open past midnight" {
   set_time_limit(120s)
   (zone, today) = each(("Pacific/Honolulu", 59), ("Pacific/Kiritimati", 60))
-  tab = open_blank_tab()
-  tab.set_time_zone(zone)
-  tab.visit("/")
-  tab.set_frame_rate(2)
+  tab = open_pan("/", device: Device { time_zone: zone })
   expect tab.title() == "Panning for Words, No. {today}"
   swirl(tab, ["strong"])
 
@@ -38,13 +35,7 @@ test "today's pan follows the player's own date, in a tab that's left open past 
 }
 
 // It's an hour before midnight, on the day of pan 59.
-fn open_late(address: Str) -> BrowserTab {
-  tab = open_blank_tab()
-  tab.set_time_zone("Pacific/Honolulu")
-  tab.visit(address)
-  tab.set_frame_rate(2)
-  tab
-}
+const in_honolulu = Device { time_zone: "Pacific/Honolulu" }
 
 fn pass_midnight(tab: BrowserTab) {
   tab.hide()
@@ -54,7 +45,7 @@ fn pass_midnight(tab: BrowserTab) {
 
 test "yesterday's unfinished game is still there after Back, or a reload" {
   set_time_limit(120s)
-  tab = open_late("/")
+  tab = open_pan("/", device: in_honolulu)
   swirl(tab, ["strong"])
   pass_midnight(tab)
   tab.click("Today's pan")
@@ -66,7 +57,7 @@ test "yesterday's unfinished game is still there after Back, or a reload" {
 
 test "a tip that was bought before midnight is still there after a reload, even with no swirls" {
   set_time_limit(120s)
-  tab = open_late("/")
+  tab = open_pan("/", device: in_honolulu)
   tip = buy_tip(tab)
   pass_midnight(tab)
   tab.reload()
@@ -77,7 +68,7 @@ test "each address in a tab's history keeps its unfinished game, whenever midnig
   set_time_limit(300s)
   steps = ["reload", "New pan", "back", "Today's pan", "reload", "back", "reload", "forward"]
   midnight = each(0, 2, 3, 5)
-  tab = open_late("/")
+  tab = open_pan("/", device: in_honolulu)
   var history = List<(Text, List<Text>)>(), place = 0
   for i, step in steps {
     if place == history.size {
@@ -111,10 +102,10 @@ test "each address in a tab's history keeps its unfinished game, whenever midnig
 test "after midnight a new tab opens the new pan, and so does one that has no game to finish" {
   set_time_limit(300s)
   (swirls_made, reloaded) = each((0, 60), (4, 59), (5, 60))
-  tab = open_late("/")
+  tab = open_pan("/", device: in_honolulu)
   for _ in 0..swirls_made { swirl(tab, ["noon"]) }
   pass_midnight(tab)
-  expect open_late("/").title() == "Panning for Words, No. 60"
+  expect open_pan("/", device: in_honolulu).title() == "Panning for Words, No. 60"
   tab.reload()
   expect tab.title() == "Panning for Words, No. {reloaded}"
 }
@@ -127,7 +118,7 @@ fn visit_afresh(tab: BrowserTab, address: Str) {
 
 test "a bookmark opens today's pan, in a tab that has an earlier day's unfinished game" {
   set_time_limit(120s)
-  tab = open_late(each("/", "/?pan=59"))
+  tab = open_pan(each("/", "/?pan=59"), device: in_honolulu)
   swirl(tab, ["noon"])
   pass_midnight(tab)
   visit_afresh(tab, "/")
@@ -138,7 +129,7 @@ test "a bookmark opens today's pan, in a tab that has an earlier day's unfinishe
 
 test "a bookmark opens today's pan, days after a reload kept an old one" {
   set_time_limit(120s)
-  tab = open_late("/")
+  tab = open_pan("/", device: in_honolulu)
   swirl(tab, ["noon"])
   pass_midnight(tab)
   tab.reload()
@@ -156,7 +147,7 @@ test "a bookmark opens today's pan, days after a reload kept an old one" {
 
 test "Back from another page returns to yesterday's unfinished game" {
   set_time_limit(120s)
-  tab = open_late("/")
+  tab = open_pan("/", device: in_honolulu)
   swirl(tab, ["noon"])
   pass_midnight(tab)
   tab.visit("/?pan=500")
@@ -169,7 +160,7 @@ test "whatever a tab has shown, a fresh visit opens today's pan, and a return fi
   set_time_limit(300s)
   var rng = random.new(each(1, 2, 3))
   var today = 59, history: List<Int> = [59], place = 0
-  tab = open_late("/")
+  tab = open_pan("/", device: in_honolulu)
   for turn in 0..24 {
     if swirled(tab).is_empty() { swirl(tab, ["noon"]) }
     if turn % 4 == 0 {

@@ -1,6 +1,6 @@
 import random
 import test_tabs { BrowserTab, css, open_blank_tab }
-import ./playing { open_pan, swirl }
+import ./playing { open_pan, swirl, touch_screen }
 
 with test_tabs
 
@@ -72,14 +72,7 @@ fn edits(tab: BrowserTab, start: Str, presses: [Str], on_page: Bool) -> List<Tex
 }
 
 // The window is short enough to scroll, and tall enough to show every key.
-fn open_phone() -> BrowserTab {
-  tab = open_blank_tab()
-  tab.add_touch_screen()
-  tab.set_reduced_motion(true)
-  tab.resize(375, 812)
-  tab.visit("/?pan=8")
-  tab
-}
+const phone_screen = touch_screen(375, 812)
 
 fn touch(tab: BrowserTab, target: Str, finger: Int) {
   tab.finger_down(target, 15.0, 20.0, finger: finger)
@@ -87,7 +80,7 @@ fn touch(tab: BrowserTab, target: Str, finger: Int) {
 
 test "two thumbs that overlap drop no letter, a swipe types none, and a mouse types one" {
   set_time_limit(120s)
-  tab = open_phone()
+  tab = open_pan(device: phone_screen)
   for i, letter in "milkshake".bytes {
     touch(tab, key("{Char(letter)}"), 1 + i % 2)
     if i > 0 { tab.finger_up(finger: 2 - i % 2) }
@@ -143,7 +136,7 @@ fn drum(tab: BrowserTab, edit rng: random.Rng) -> List<Text> {
 test "however taps overlap, they edit the field as real keys would, in the order of touching" {
   set_time_limit(300s)
   var rng = random.new(each(1, 2, 3))
-  (phone, desktop) = (open_phone(), open_pan())
+  (phone, desktop) = (open_pan(device: phone_screen), open_pan())
   nearly_full = "abcdefghijklmnopqrstuv"
   for (start, move) in [
     ("", "end"),
@@ -165,7 +158,7 @@ test "however taps overlap, they edit the field as real keys would, in the order
 test "a touch that turns out to be no tap types nothing, and doesn't take other taps with it" {
   set_time_limit(120s)
   ending = each("up", "sideways", "there and back", "interrupted")
-  tab = open_phone()
+  tab = open_pan(device: phone_screen)
   touch(tab, key("g"), 1)
   touch(tab, key("o"), 2)
   tab.finger_up(finger: 2)
@@ -184,7 +177,7 @@ test "a touch that turns out to be no tap types nothing, and doesn't take other 
 // The key's dot goes with the nugget, from under the finger that's on it.
 test "a key that's held while the pan changes doesn't hold up later taps" {
   set_time_limit(120s)
-  tab = open_phone()
+  tab = open_pan(device: phone_screen)
   dot = tab.bounding_box(css("[aria-label^='k:'] .flecks i"))
   box = tab.bounding_box(key("k"))
   tab.finger_down(key("k"), dot.x - box.x + 3.0, dot.y - box.y + 3.0)

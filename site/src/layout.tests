@@ -1,22 +1,12 @@
 // What can be seen on a small screen, or in a window that's been zoomed in.
 import test_tabs { BoundingBox, BrowserTab, css, open_blank_tab }
-import ./playing { saved_game }
+import ./playing { open_pan, saved_game, touch_screen }
 
 with test_tabs
 
-fn open_phone(width: Int, height: Int, swirls: [Str] = []) -> BrowserTab {
-  tab = open_blank_tab()
-  tab.add_touch_screen()
-  tab.set_reduced_motion(true)
-  tab.resize(width, height)
-  tab.store(:local, "panning-for-words", saved_game(swirls))
-  tab.visit("/?pan=8")
-  tab
-}
-
 test "on a phone that's on its side, tapping the field shows the keys" {
   set_time_limit(120s)
-  tab = open_phone(844, 390)
+  tab = open_pan(device: touch_screen(844, 390))
   tab.tap("Your word")
   erase = tab.bounding_box("Erase")
   expect erase.y + erase.height <= tab.bounding_box(css(".desk > footer")).y
@@ -24,14 +14,15 @@ test "on a phone that's on its side, tapping the field shows the keys" {
 
 test "on a small phone, the help opens at its beginning" {
   set_time_limit(120s)
-  tab = open_phone(375, 560)
+  tab = open_pan(device: touch_screen(375, 560))
   tab.tap("How to pan")
   expect tab.bounding_box(css("dialog h2")).y >= tab.bounding_box(css("dialog")).y
 }
 
 test "on a narrow phone, the weighing isn't cut off" {
   set_time_limit(120s)
-  tab = open_phone(320, 568, ["noon", "noon", "noon", "noon", "noon"])
+  saved = saved_game(["noon", "noon", "noon", "noon", "noon"])
+  tab = open_pan(saved: saved, device: touch_screen(320, 568))
   expect not tab.overflows_horizontally(css(".desk"))
 }
 
@@ -56,7 +47,8 @@ test "on any screen, what the player has just asked for is in sight" {
   (width, height) =
     each((844, 390), (320, 568), (375, 560), (667, 375), (932, 340), (1024, 768), (960, 490))
   screen = BoundingBox { x: 0.0, y: 0.0, width: F64(width), height: F64(height) }
-  tab = open_phone(width, height, ["introduces", "regulatory", "acknowledging", "fellowship"])
+  saved = saved_game(["introduces", "regulatory", "acknowledging", "fellowship"])
+  tab = open_pan(saved: saved, device: touch_screen(width, height))
   var hidden = List<Text>()
   for sheet in ["How to pan", "List the words", "Logbook"] {
     tab.tap(sheet)
@@ -85,7 +77,8 @@ test "on any screen, the offer, the tip and every row of the report can be seen"
   set_time_limit(300s)
   (width, height) = each((844, 390), (320, 568), (667, 375), (1024, 768))
   screen = BoundingBox { x: 0.0, y: 0.0, width: F64(width), height: F64(height) }
-  tab = open_phone(width, height, ["thermodynamics", "characteristically", "noon", "noon"])
+  saved = saved_game(["thermodynamics", "characteristically", "noon", "noon"])
+  tab = open_pan(saved: saved, device: touch_screen(width, height))
   tab.tap("Ask the assayer")
   expect is_within(tab.bounding_box("Buy for $20"), screen)
   tab.tap("Buy for $20")

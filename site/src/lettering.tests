@@ -2,7 +2,7 @@ import test_tabs { BrowserTab, css, open_blank_tab, role, wait }
 import ./deal { Deal }
 import ./helpers { would_wash }
 import ./lexicon { Lexicon }
-import ./playing { saved_game, start_over }
+import ./playing { open_pan, saved_game, start_over, still_desktop }
 
 const highlights = ["white", "#00569c", "#c21d00"]
 const thorough_game = ["introduces", "milkshake", "warping", "fellowship", "subatomic"]
@@ -40,19 +40,9 @@ fn overlaid(under: Str, over: Str) -> Text {
   seen
 }
 
-with test_tabs, Lettering = Reader {}
-
 // Each picture is hundreds of calls to the Reader. So these tests start from a saved game, with no
 // motion, and paste their words.
-fn open_still_pan(swirls: [Str], rival: Str = "pete") -> BrowserTab {
-  tab = open_blank_tab()
-  tab.set_reduced_motion(true)
-  tab.store(:local, "panning-for-words", saved_game(swirls, rival))
-  tab.visit("/?pan=8")
-  tab.set_frame_rate(2)
-  wait(1s)
-  tab
-}
+with test_tabs, Lettering = Reader {}
 
 fn rim() -> (Text, Text) { (Lettering.top_rim, Lettering.bottom_rim) }
 
@@ -73,7 +63,8 @@ fn expect_stones(swirls: [Str], draft: Str) {
 
 test "each word that's left is written out, with the letters that it shares highlighted" {
   set_time_limit(300s)
-  tab = open_still_pan([])
+  tab = open_pan(device: still_desktop)
+  wait(1s)
   expect Lettering.stones.size == 200 and rim() == ("", "YOUR PAN · No. 8")
   expect_stones([], "")
 
@@ -93,7 +84,8 @@ test "each word that's left is written out, with the letters that it shares high
 test "a replay stamps the rim with the rival's name, and their swirls so far" {
   set_time_limit(300s)
   sals_game = ["orients", "audible", "hackers", "placing", "lawsuit"]
-  tab = open_still_pan(thorough_game, rival: "sal")
+  tab = open_pan(saved: saved_game(thorough_game, rival: "sal"), device: still_desktop)
+  wait(1s)
   tab.click("Watch Sal pan")
   for turn in 0..=5 {
     wait(1s)
@@ -110,7 +102,8 @@ test "a replay stamps the rim with the rival's name, and their swirls so far" {
 
 test "starting over takes the rival's name and words off the canvas" {
   set_time_limit(300s)
-  tab = open_still_pan(thorough_game)
+  tab = open_pan(saved: saved_game(thorough_game), device: still_desktop)
+  wait(1s)
   tab.click("Watch Pete pan")
   wait(5200ms)
   expect rim() == ("ARISE", "PETE'S PAN · No. 8")
@@ -124,7 +117,9 @@ test "starting over takes the rival's name and words off the canvas" {
 
 test "the rim follows a swirl that moves no stones" {
   set_time_limit(300s)
-  tab = open_still_pan(["introduces", "milkshake", "warping", "fellowship", "noon"])
+  swirls = ["introduces", "milkshake", "warping", "fellowship", "noon"]
+  tab = open_pan(saved: saved_game(swirls), device: still_desktop)
+  wait(1s)
   tab.click(css(".side.player button", showing: "fellowship"))
   expect rim().0 == "INTRODUCES · MILKSHAKE · WARPING · FELLOWSHIP"
   tab.click(role(:button, "noon −0 gray"))

@@ -6,14 +6,6 @@ with test_tabs
 const key = "panning-for-words"
 const unreadable = `{"log":3`
 
-fn open_with(saved: Str?) -> BrowserTab {
-  tab = open_blank_tab()
-  tab.store(:local, key, saved)
-  tab.visit("/?pan=8")
-  tab.set_frame_rate(2)
-  tab
-}
-
 fn notices(tab: BrowserTab) -> Int {
   tab.count(css(".toast"), showing: "Your saved games couldn't be read, and have been set aside.")
 }
@@ -25,7 +17,7 @@ fn is_kept(tab: BrowserTab, text: Str) -> Bool {
 
 test "the player is told of saved games that can't be read, and plays on" {
   set_time_limit(120s)
-  tab = open_with(unreadable)
+  tab = open_pan(saved: unreadable)
   expect notices(tab) == 1
   wait(1m)
   expect notices(tab) == 1
@@ -39,7 +31,7 @@ test "the player is told of saved games that can't be read, and plays on" {
 
 test "a first visit shows no notice, and nor does the next" {
   set_time_limit(120s)
-  tab = open_with(none)
+  tab = open_pan()
   swirl(tab, ["introduces"])
   expect tab.count(css(".toast")) == 0
   tab.reload()
@@ -50,7 +42,7 @@ test "a first visit shows no notice, and nor does the next" {
 test "however the text is met and whatever saves over it, it's kept, and the player is told" {
   set_time_limit(300s)
   arrival = each("at load", "heard", "missed")
-  tab = open_with(none)
+  tab = open_pan()
   for (text, control) in [
     (unreadable, "Swirl"),
     ("", "Rival"),
@@ -79,7 +71,7 @@ test "however the text is met and whatever saves over it, it's kept, and the pla
 
 test "a notice that's dismissed stays away, even if nothing is saved" {
   set_time_limit(120s)
-  tab = open_with(unreadable)
+  tab = open_pan(saved: unreadable)
   tab.reload()
   expect notices(tab) == 1
   tab.click("OK")
@@ -89,7 +81,7 @@ test "a notice that's dismissed stays away, even if nothing is saved" {
 
 test "hints, dialogs and other pans don't take the notice down" {
   set_time_limit(120s)
-  tab = open_with(unreadable)
+  tab = open_pan(saved: unreadable)
   for row in 1..=4 {
     tab.click("List the words")
     tab.click(css("dialog li:nth-child({row}) button"))
@@ -103,7 +95,7 @@ test "hints, dialogs and other pans don't take the notice down" {
 
 test "the notice is in every tab, until it's dismissed in one" {
   set_time_limit(120s)
-  (tab, other) = (open_with(unreadable), open_pan("/?pan=9"))
+  (tab, other) = (open_pan(saved: unreadable), open_pan("/?pan=9"))
   swirl(tab, ["strong"])
   expect notices(tab) == 1 and notices(other) == 1
   other.click("Dismiss")
@@ -113,7 +105,7 @@ test "the notice is in every tab, until it's dismissed in one" {
 
 test "with no room to save, the notice can still be dismissed, and the text isn't lost" {
   set_time_limit(120s)
-  tab = open_with(unreadable)
+  tab = open_pan(saved: unreadable)
   tab.set_storage_full(true)
   tab.click("Dismiss")
   swirl(tab, ["strong", "medial"])

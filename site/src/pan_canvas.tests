@@ -2,7 +2,7 @@ import test_tabs { BoundingBox, BrowserTab, css, open_blank_tab, wait }
 import ./deal { Deal }
 import ./helpers { would_wash }
 import ./lexicon { Lexicon }
-import ./playing { open_pan, saved_game, swirl }
+import ./playing { Device, open_pan, saved_game, still_desktop, swirl }
 
 with test_tabs
 
@@ -75,11 +75,8 @@ data Place { x: F64, y: F64, tilt: F64, size: F64, offset: F64 = 0.0 }
 test "each letter is inked in its place, on its stone and round the rim" {
   set_time_limit(300s)
   swirls = ["introduces", "milkshake", "warping", "fellowship"]
-  tab = open_blank_tab()
-  tab.set_reduced_motion(true)
-  tab.resize(1280, 800, pixel_ratio: 3.0)
-  tab.store(:local, "panning-for-words", saved_game(swirls))
-  tab.visit("/?pan=8")
+  sharp_screen = Device { ..still_desktop, size: (1280, 800), pixel_ratio: 3.0, frame_rate: 60 }
+  tab = open_pan(saved: saved_game(swirls), device: sharp_screen)
   tab.paste("Your word", "army")
   box = tab.bounding_box(css("#pan"))
   stones = laid_out(swirls)

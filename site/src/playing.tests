@@ -1,10 +1,43 @@
 // Steps that the page tests share. Their figures for pan 8, whose gold is "royal", "luck" and
 // "agate", were worked out apart from the game.
-import test_tabs { BrowserTab, css, open_tab }
+import test_tabs { BrowserTab, css, open_blank_tab }
 
-pub fn open_pan(address: Str = "/?pan=8") -> BrowserTab {
-  tab = open_tab(address)
-  tab.set_frame_rate(2)
+// This is spelled out apart from the game's own, so that the tests fail if that changes.
+pub const storage_key = "panning-for-words"
+
+// A low frame rate makes a test quicker, and a still device skips the stones' motion altogether.
+pub data Device {
+  size: (Int, Int)? = none,
+  pixel_ratio: F64 = 1.0,
+  has_touch: Bool = false,
+  is_still: Bool = false,
+  frame_rate: Int = 2,
+  time_zone: Text = "UTC",
+}
+
+pub const still_desktop = Device { is_still: true }
+
+pub fn touch_screen(width: Int, height: Int) -> Device {
+  Device { size: (width, height), has_touch: true, is_still: true, frame_rate: 60 }
+}
+
+// Opens a new tab. If `saved` is given, it's what the browser has kept when the page loads.
+pub fn open_pan(
+  address: Str = "/?pan=8",
+  saved: Str? = none,
+  device: Device = Device {},
+) -> BrowserTab {
+  tab = open_blank_tab()
+  tab.set_time_zone(device.time_zone)
+  if device.has_touch { tab.add_touch_screen() }
+  if device.is_still { tab.set_reduced_motion(true) }
+  if device.size is some((width, height)) {
+    tab.resize(width, height, pixel_ratio: device.pixel_ratio)
+  }
+
+  if saved is not none { tab.store(:local, storage_key, saved) }
+  tab.visit(address)
+  tab.set_frame_rate(device.frame_rate)
   tab
 }
 

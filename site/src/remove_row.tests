@@ -1,7 +1,9 @@
 import random
 import test_tabs { BrowserTab, css, open_blank_tab, wait }
 import ./assay { dollars }
-import ./playing { buy_tip, open_pan, pay_shown, row_cells, start_over, swirl, tips_shown }
+import ./playing {
+  buy_tip, open_pan, pay_shown, row_cells, start_over, swirl, tips_shown, touch_screen,
+}
 
 with test_tabs
 
@@ -181,20 +183,10 @@ test "removing a row doesn't change who its pan is shown against" {
   expect tab.texts(css("h2")) == ["Eureka! You beat Pete by $56.70."]
 }
 
-fn open_on_touch_screen(width: Int, height: Int, saved: Str) -> BrowserTab {
-  tab = open_blank_tab()
-  tab.add_touch_screen()
-  tab.set_reduced_motion(true)
-  tab.resize(width, height)
-  tab.store(:local, key, saved)
-  tab.visit("/?pan=10")
-  tab.tap("Logbook")
-  tab
-}
-
 test "on a phone, every row can be removed without scrolling sideways" {
   set_time_limit(120s)
-  tab = open_on_touch_screen(375, 667, three_games)
+  tab = open_pan("/?pan=10", saved: three_games, device: touch_screen(375, 667))
+  tab.tap("Logbook")
   for number in [8, 10, 9] {
     button = tab.bounding_box("Remove pan {number}")
     box = tab.bounding_box(css("dialog"))
@@ -218,7 +210,8 @@ test "on any screen, the button leaves room for the longest figures" {
   set_time_limit(120s)
   longest = `{"log":[{"number":9999,"yours":{"nuggets":3,"gravel":0},"tips":3,`
     + `"rival":"pete","theirs":{"nuggets":3,"gravel":15}}]}`
-  tab = open_on_touch_screen(1280, 800, longest)
+  tab = open_pan("/?pan=10", saved: longest, device: touch_screen(1280, 800))
+  tab.tap("Logbook")
   expect row_cells(tab) == ["No. 9999", "100.0%", "$240.00 after 3 tips", "Tied with Pete"]
   for (width, height) in [
     (1280, 800), (1024, 700), (844, 390), (768, 1024), (667, 375), (320, 568),

@@ -1,6 +1,6 @@
 import random
 import test_tabs { BrowserTab, css, open_blank_tab, wait }
-import ./playing { Device, buy_tip, open_pan, pan_label, swirl, tips_shown }
+import ./playing { Device, buy_tip, open_pan, pan_label, store, swirl, tips_shown }
 
 with test_tabs
 
@@ -254,7 +254,7 @@ test "a tab that slept through another's swirls doesn't overwrite them" {
   tab = open_pan()
   tab.hide()
   elsewhere = `{"attempts":[{"number":8,"swirls":["strong","medial"]}]}`
-  tab.store(:local, "panning-for-words", elsewhere, is_heard: false)
+  store(tab, elsewhere, is_heard: false)
   tab.show()
   swirl(tab, ["whisper"])
   expect swirled(tab) == ["strong", "medial", "whisper"]
@@ -264,9 +264,9 @@ test "saved swirls that break the rules are left out" {
   set_time_limit(120s)
   tab = open_pan()
   edited = `["abcdefgh","strong","noon","noon","noon","noon","medial"]`
-  tab.store(:local, "panning-for-words", `{"attempts":[{"number":8,"swirls":` + edited + `}]}`)
+  store(tab, `{"attempts":[{"number":8,"swirls":` + edited + `}]}`)
   expect pan_label(tab) == "A pan with 3 golden and 160 gray words"
-  tab.store(:local, "panning-for-words", "nonsense")
+  store(tab, "nonsense")
   tab.reload()
   expect pan_label(tab) == "A pan with 3 golden and 197 gray words"
 }

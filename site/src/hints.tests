@@ -2,7 +2,7 @@ import test_tabs { BrowserTab, css, role, wait }
 import ./deal { Deal }
 import ./helpers { would_wash }
 import ./lexicon { Lexicon }
-import ./playing { open_pan, saved_game, swirl }
+import ./playing { open_pan, saved_game, store, swirl }
 
 with test_tabs
 
@@ -91,7 +91,7 @@ test "every hint that's showing is true of the pan, however the player came to i
   set_time_limit(300s)
   lexicon = Lexicon.built_in()
   tab = open_pan()
-  tab.store(:local, "panning-for-words", saved_game(["noon", "noon", "noon", "noon"]))
+  store(tab, saved_game(["noon", "noon", "noon", "noon"]))
   swirl(tab, ["noon"])
   for way in ["New pan", "back", "Today's pan", "Logbook"] {
     for row in [1, 2] {

@@ -1,6 +1,6 @@
 import random
 import test_tabs { BrowserTab, css }
-import ./playing { open_pan, row_cells, start_over, swirl }
+import ./playing { open_pan, row_cells, saved_logbook, saved_weighing, start_over, store, swirl }
 
 with test_tabs
 
@@ -30,7 +30,7 @@ test "the logbook names the rival who was chosen at the weighing, with their sco
   // These earn $204.30, which beats Pete, ties with Sal and loses to Ida.
   swirls = ["orients", "audible", "hackers", "placing", "lawsuit"]
   for (rival, result) in [("sal", "Tied with Sal"), ("ida", "Lost to Ida"), ("pete", "Beat Pete")] {
-    tab.store(:local, "panning-for-words", none)
+    store(tab, none)
     swirl(tab, swirls[..4])
     tab.type("Rival", rival)
     swirl(tab, swirls[4..])
@@ -43,18 +43,15 @@ test "the logbook names the rival who was chosen at the weighing, with their sco
   }
 }
 
-fn saved_entry(number: Int, nuggets: Int, gravel: Int, rival: Str) -> Text {
-  "\{\"number\":{number},\"yours\":\{\"nuggets\":{nuggets},\"gravel\":{gravel}},"
-    + "\"rival\":\"{rival}\",\"theirs\":\{\"nuggets\":3,\"gravel\":40}}"
-}
-
 test "the logbook adds up its pans, and links to each" {
   set_time_limit(120s)
   tab = open_pan()
-  entries = [
-    saved_entry(3, 3, 20, "sal"), saved_entry(70, 1, 0, "pete"), saved_entry(5, 3, 40, "ida"),
+  weighings = [
+    saved_weighing(3, (3, 20), "sal", (3, 40)),
+    saved_weighing(70, (1, 0), "pete", (3, 40)),
+    saved_weighing(5, (3, 40), "ida", (3, 40)),
   ]
-  tab.store(:local, "panning-for-words", "\{\"log\":[{entries.join(",")}]}")
+  store(tab, saved_logbook(weighings))
   tab.click("Logbook")
   expect tab.texts(css("dd")) == ["$505.00", "1 of 3"]
   expect row_cells(tab).join(" ")
@@ -69,8 +66,8 @@ test "no control loses the logbook, or another pan's game" {
   set_time_limit(120s)
   tab = open_pan()
   attempts = `[{"number":9,"swirls":["strong"]}]`
-  entry = saved_entry(3, 3, 20, "sal")
-  tab.store(:local, "panning-for-words", "\{\"attempts\":{attempts},\"log\":[{entry}]}")
+  weighing = saved_weighing(3, (3, 20), "sal", (3, 40))
+  store(tab, "\{\"attempts\":{attempts},\"log\":[{weighing}]}")
   swirl(tab, ["noon"])
   tab.type("Rival", "ida")
   for button in [

@@ -1,9 +1,8 @@
 import test_tabs { BrowserTab, css, open_blank_tab, wait }
-import ./playing { open_pan, pan_label, saved_game, start_over, swirl }
+import ./playing { open_pan, pan_label, saved_game, start_over, storage_key, store, stored, swirl }
 
 with test_tabs
 
-const key = "panning-for-words"
 const unreadable = `{"log":3`
 
 fn notices(tab: BrowserTab) -> Int {
@@ -26,7 +25,7 @@ test "the player is told of saved games that can't be read, and plays on" {
   expect notices(tab) == 0
   tab.reload()
   expect pan_label(tab) == "A pan with 3 golden and 67 gray words" and notices(tab) == 0
-  expect tab.stored(:local, "{key}.unread") == unreadable
+  expect tab.stored(:local, "{storage_key}.unread") == unreadable
 }
 
 test "a first visit shows no notice, and nor does the next" {
@@ -49,8 +48,8 @@ test "however the text is met and whatever saves over it, it's kept, and the pla
     (`{"rival":"zed"}`, "Turn sound off"),
     (`{"attempts":[{"number":0,"swirls":["cat"]}]}`, "Start over"),
   ] {
-    tab.store(:local, key, saved_game(["strong"]))
-    tab.store(:local, key, text, is_heard: arrival == "heard")
+    store(tab, saved_game(["strong"]))
+    store(tab, text, is_heard: arrival == "heard")
     if arrival == "at load" { tab.reload() }
     expect (text, notices(tab)) == (text, if arrival == "missed" { 0 } else { 1 })
     match control {
@@ -110,5 +109,5 @@ test "with no room to save, the notice can still be dismissed, and the text isn'
   tab.click("Dismiss")
   swirl(tab, ["strong", "medial"])
   expect notices(tab) == 0 and tab.texts(css(".ledger b")) == ["strong", "medial"]
-  expect tab.stored(:local, key) == unreadable
+  expect stored(tab) == unreadable
 }

@@ -35,7 +35,7 @@ pub fn open_pan(
     tab.resize(width, height, pixel_ratio: device.pixel_ratio)
   }
 
-  if saved is not none { tab.store(:local, storage_key, saved) }
+  if saved is not none { store(tab, saved) }
   tab.visit(address)
   tab.set_frame_rate(device.frame_rate)
   tab
@@ -48,7 +48,32 @@ pub fn saved_game(swirls: [Str], rival: Str = "pete", tips: [Str] = []) -> Text 
   "\{\"rival\":\"{rival}\",\"attempts\":[{attempt}]}"
 }
 
+// What it keeps for a first weighing. `yours` and `theirs` count nuggets, and then gray words.
+pub fn saved_weighing(
+  number: Int,
+  yours: (Int, Int),
+  rival: Str,
+  theirs: (Int, Int),
+  tips: Int = 0,
+) -> Text {
+  bought = if tips == 0 { "" } else { ",\"tips\":{tips}" }
+  "\{\"number\":{number},\"yours\":{json_assay(yours)},"
+    + "\"rival\":\"{rival}\",\"theirs\":{json_assay(theirs)}{bought}}"
+}
+
+// What it keeps for a logbook of those, with no games.
+pub fn saved_logbook(weighings: [Text]) -> Text { "\{\"log\":[{weighings.join(",")}]}" }
+
+fn json_assay(assay: (Int, Int)) -> Text { "\{\"nuggets\":{assay.0},\"gravel\":{assay.1}}" }
+
 fn json_list(texts: [Str]) -> Text { "[{texts.map(text => "\"{text}\"").join(",")}]" }
+
+// Replaces all that's saved, as another tab would. A tab that's frozen doesn't hear of it.
+pub fn store(tab: BrowserTab, saved: Str?, is_heard: Bool = true) {
+  tab.store(:local, storage_key, saved, is_heard: is_heard)
+}
+
+pub fn stored(tab: BrowserTab) -> Text? { tab.stored(:local, storage_key) }
 
 pub fn swirl(tab: BrowserTab, words: [Str]) {
   for word in words {

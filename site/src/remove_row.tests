@@ -2,12 +2,12 @@ import random
 import test_tabs { BrowserTab, css, open_blank_tab, wait }
 import ./assay { dollars }
 import ./playing {
-  buy_tip, open_pan, pay_shown, row_cells, start_over, swirl, tips_shown, touch_screen,
+  buy_tip, open_pan, pay_shown, row_cells, saved_logbook, saved_weighing, start_over, store, stored,
+  swirl, tips_shown, touch_screen,
 }
 
 with test_tabs
 
-const key = "panning-for-words"
 const five_noons = ["noon", "noon", "noon", "noon", "noon"]
 
 // What the browser kept of the three games in the first test, before rows could be removed.
@@ -26,7 +26,7 @@ const three_games = `{"rival":"pete","attempts":[`
 
 fn open_three_games(number: Int = 10) -> BrowserTab {
   tab = open_pan("/?pan={number}")
-  tab.store(:local, key, three_games)
+  store(tab, three_games)
   tab.click("Logbook")
   tab
 }
@@ -134,11 +134,11 @@ test "a frozen tab that agrees late removes no other row, and brings none back" 
   (missed, left) = each((9, "No. 10, No. 8, $319.90, 1 of 2"), (10, "No. 8, $206.70, 1 of 1"))
   tab = open_three_games()
   remove(tab, missed)
-  elsewhere = tab.stored(:local, key)
-  tab.store(:local, key, three_games)
+  elsewhere = stored(tab)
+  store(tab, three_games)
 
   tab.click("Remove pan 9")
-  tab.store(:local, key, elsewhere, is_heard: false)
+  store(tab, elsewhere, is_heard: false)
   tab.click("Remove it")
   expect listed(tab) == left and has_focus_in_logbook(tab)
   tab.reload()
@@ -208,8 +208,7 @@ test "on a phone, every row can be removed without scrolling sideways" {
 
 test "on any screen, the button leaves room for the longest figures" {
   set_time_limit(120s)
-  longest = `{"log":[{"number":9999,"yours":{"nuggets":3,"gravel":0},"tips":3,`
-    + `"rival":"pete","theirs":{"nuggets":3,"gravel":15}}]}`
+  longest = saved_logbook([saved_weighing(9999, (3, 0), "pete", (3, 15), tips: 3)])
   tab = open_pan("/?pan=10", saved: longest, device: touch_screen(1280, 800))
   tab.tap("Logbook")
   expect row_cells(tab) == ["No. 9999", "100.0%", "$240.00 after 3 tips", "Tied with Pete"]

@@ -1,9 +1,9 @@
 import test_tabs { BrowserTab, css }
-import ./playing { buy_tip, open_pan, pay_shown, read_logbook, saved_game, swirl, tips_shown }
+import ./playing {
+  buy_tip, open_pan, pay_shown, read_logbook, saved_game, store, swirl, tips_shown,
+}
 
 with test_tabs
-
-const key = "panning-for-words"
 
 fn is_open(tab: BrowserTab) -> Bool { tab.count(css("dialog[aria-label$=report]")) == 1 }
 
@@ -17,9 +17,8 @@ fn read_report(tab: BrowserTab) -> List<Text> {
 test "a notebook from before the assayer opens as it did, and has a report" {
   set_time_limit(120s)
   tab = open_pan()
-  tab.store(
-    :local,
-    key,
+  store(
+    tab,
     `{"rival":"pete","attempts":[{"number":8,"swirls":["introduces","milkshake","warping","noon",`
       + `"noon"]}],"log":[{"number":8,"yours":{"nuggets":3,"gravel":27},"rival":"pete",`
       + `"theirs":{"nuggets":3,"gravel":60}}],"is_muted":false}`,
@@ -59,14 +58,14 @@ test "the report closes when its pan or its swirls change, and for nothing else"
   tab = open_pan()
   swirl(tab, noons)
   tab.click("Assayer's report")
-  tab.store(:local, key, saved_game(noons, rival: "sal"))
+  store(tab, saved_game(noons, rival: "sal"))
   expect is_open(tab)
-  tab.store(:local, key, saved_game(["strong", "noon", "noon", "noon", "noon"]))
+  store(tab, saved_game(["strong", "noon", "noon", "noon", "noon"]))
   expect not is_open(tab)
 
   // It doesn't come back by itself when the pan is weighed again.
   tab.click("Assayer's report")
-  tab.store(:local, key, saved_game(noons[..4]))
+  store(tab, saved_game(noons[..4]))
   swirl(tab, ["noon"])
   expect not is_open(tab)
 
@@ -127,7 +126,7 @@ test "each row retries from its own swirl, even if a saved word was left out" {
   tab = open_pan()
   game: List<Text> = ["strong", "medial", "whisper", "clay", "noon"]
   for row in 1..=5 {
-    tab.store(:local, key, saved_game(["abcdefgh", "strong", "medial", "whisper", "clay", "noon"]))
+    store(tab, saved_game(["abcdefgh", "strong", "medial", "whisper", "clay", "noon"]))
     tab.click("Assayer's report")
     tab.click(retry_button(row))
     tab.click("Erase swirls")
@@ -140,10 +139,10 @@ test "a retry erases nothing if another tab has played, whether this one heard o
   tab = open_pan()
   theirs: List<Str> = ["strong", "medial", "noon", "noon", "noon"]
   for is_heard in [true, false] {
-    tab.store(:local, key, saved_game(["strong", "noon", "noon", "noon", "noon"]))
+    store(tab, saved_game(["strong", "noon", "noon", "noon", "noon"]))
     tab.click("Assayer's report")
     tab.click(retry_button(2))
-    tab.store(:local, key, saved_game(theirs), is_heard: is_heard)
+    store(tab, saved_game(theirs), is_heard: is_heard)
     if not is_heard { tab.click("Erase swirls") }
     expect tab.count(css("dialog")) == 0 and swirled(tab).join(" ") == theirs.join(" ")
   }

@@ -1,12 +1,12 @@
 import test_tabs { css }
-import ./playing { open_pan, pay_shown, read_logbook, saved_game, start_over, swirl }
+import ./playing { open_pan, pay_shown, read_logbook, saved_game, start_over, store, swirl }
 
 with test_tabs
 
 test "the scales take off $20 for each tip, used or not, and stop at nothing" {
   set_time_limit(120s)
   tab = open_pan()
-  tab.store(:local, "panning-for-words", saved_game([], tips: ["reproductions"]))
+  store(tab, saved_game([], tips: ["reproductions"]))
   expect tab.texts(css(".worth, .scale small")) == [
     "$49.90",
     "3 nuggets × 23.3% pure − $20.00 for 1 tip · 197 gray left",
@@ -29,7 +29,7 @@ test "the verdict, the logbook and the copied result all go by the pay" {
   tab = open_pan()
   tips: List<Str> = ["reproductions", "milkshakes", "wrappings"]
   swirls: List<Str> = ["introduces", "milkshake", "warping", "noon"]
-  tab.store(:local, "panning-for-words", saved_game(swirls, tips: tips))
+  store(tab, saved_game(swirls, tips: tips))
   swirl(tab, ["noon"])
   expect tab.texts(css("h2:not(.won)")) == ["Pete wins by $3.30."]
   expect tab.count(css(".practice")) == 0

@@ -1,5 +1,5 @@
 import test_tabs
-import ./playing { open_pan, saved_game, start_over, swirl }
+import ./playing { open_pan, saved_game, start_over, store, swirl }
 
 type Ear {}
 
@@ -51,7 +51,7 @@ test "nothing sounds while the sound is off, even after a reload or in another t
 test "turning the sound off doesn't turn it on, if another tab has just done the same" {
   set_time_limit(120s)
   tab = open_pan()
-  tab.store(:local, "panning-for-words", `{"is_muted":true}`, is_heard: false)
+  store(tab, `{"is_muted":true}`, is_heard: false)
   tab.click("Turn sound off")
   swirl(tab, ["strong"])
   expect heard() == []
@@ -64,8 +64,8 @@ test "the winning sound goes by the pay, even if this tab missed the buying" {
   tips: List<Str> = ["reproductions", "milkshakes", "wrappings"]
   swirls: List<Str> = ["introduces", "milkshake", "warping", "noon"]
   for count in [2, 3] {
-    tab.store(:local, "panning-for-words", saved_game(swirls))
-    tab.store(:local, "panning-for-words", saved_game(swirls, tips: tips[..count]), is_heard: false)
+    store(tab, saved_game(swirls))
+    store(tab, saved_game(swirls, tips: tips[..count]), is_heard: false)
     swirl(tab, ["noon"])
   }
 

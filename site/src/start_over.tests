@@ -1,5 +1,5 @@
 import test_tabs { BrowserTab, css }
-import ./playing { open_pan, pan_label, saved_game, start_over, swirl }
+import ./playing { open_pan, pan_label, saved_game, start_over, store, swirl }
 
 with test_tabs
 
@@ -60,9 +60,9 @@ test "whatever another tab does meanwhile, only the swirls that were agreed to a
   tab = open_pan()
   for theirs in others {
     for answer in ["Erase swirls", "Keep them"] {
-      tab.store(:local, "panning-for-words", saved_game(asked_about))
+      store(tab, saved_game(asked_about))
       tab.click("Start over")
-      tab.store(:local, "panning-for-words", saved_game(theirs, rival: "sal"), is_heard: is_heard)
+      store(tab, saved_game(theirs, rival: "sal"), is_heard: is_heard)
       is_asking = tab.count(css("dialog")) == 1
       expect (theirs, is_asking) == (theirs, theirs == asked_about or not is_heard)
       if is_asking { tab.click(answer) }
@@ -79,7 +79,7 @@ test "a tab that missed another's swirl shows it, in place of erasing it" {
   set_time_limit(120s)
   tab = open_pan()
   swirl(tab, ["strong"])
-  tab.store(:local, "panning-for-words", saved_game(["strong", "medial"]), is_heard: false)
+  store(tab, saved_game(["strong", "medial"]), is_heard: false)
   start_over(tab)
   expect swirled(tab) == ["strong", "medial"]
 }

@@ -1,13 +1,11 @@
 import random
 import test_tabs { BrowserTab, css }
 import ./playing {
-  buy_tip, mentions, open_pan, pan_label, pay_shown, read_logbook, saved_game, start_over, swirl,
-  tips_shown,
+  buy_tip, mentions, open_pan, pan_label, pay_shown, read_logbook, saved_game, saved_logbook,
+  saved_weighing, start_over, store, swirl, tips_shown,
 }
 
 with test_tabs
-
-const key = "panning-for-words"
 
 fn is_offering(tab: BrowserTab) -> Bool { tab.is_visible("Buy for $20") }
 
@@ -152,10 +150,10 @@ test "a frozen tab isn't sold a tip twice, or one for a pan that has moved on" {
     (saved_game([], tips: ["milkshakes"]), "", "$49.90"),
     (saved_game(["noon"], tips: ["reproductions"]), "", "$49.90"),
   ] {
-    tab.store(:local, key, none)
+    store(tab, none)
     tab.reload()
     tab.click("Ask the assayer")
-    tab.store(:local, key, missed, is_heard: false)
+    store(tab, missed, is_heard: false)
     tab.click("Buy for $20")
     expect (missed, tab.value("Your word"), pay_shown(tab)) == (missed, field, pay)
     expect mentions(tab, "reproductions") == missed.contains("reproductions")
@@ -166,16 +164,16 @@ test "a frozen tab isn't sold a tip twice, or one for a pan that has moved on" {
 test "a frozen tab that asks is answered for the pan as it now stands" {
   set_time_limit(120s)
   tab = open_pan()
-  tab.store(:local, key, saved_game(["introduces"]), is_heard: false)
+  store(tab, saved_game(["introduces"]), is_heard: false)
   tab.click("Ask the assayer")
   expect offers(tab, 30)
   tab.click("No thanks")
 
-  tab.store(:local, key, saved_game(["reproductions"], tips: ["milkshakes"]), is_heard: false)
+  store(tab, saved_game(["reproductions"], tips: ["milkshakes"]), is_heard: false)
   tab.click("Ask the assayer")
   expect tab.value("Your word") == "milkshakes" and not is_offering(tab)
 
-  tab.store(:local, key, saved_game(["noon", "noon", "noon", "noon", "noon"]), is_heard: false)
+  store(tab, saved_game(["noon", "noon", "noon", "noon", "noon"]), is_heard: false)
   tab.click("Ask the assayer")
   expect tab.is_visible("Pete wins by $80.10.") and not is_offering(tab)
 }
@@ -212,9 +210,7 @@ test "an offer that was left up while another tab began practice charges nothing
   set_time_limit(120s)
   tab = open_pan()
   tab.click("Ask the assayer")
-  assay = `{"nuggets":3,"gravel":60}`
-  entry = "\{\"number\":8,\"yours\":{assay},\"rival\":\"pete\",\"theirs\":{assay}}"
-  tab.store(:local, key, "\{\"log\":[{entry}]}", is_heard: false)
+  store(tab, saved_logbook([saved_weighing(8, (3, 60), "pete", (3, 60))]), is_heard: false)
   tab.click("Buy for $20")
   expect tab.value("Your word") == "reproductions"
   expect pay_shown(tab) == "$69.90" and tips_shown(tab) == []

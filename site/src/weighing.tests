@@ -1,5 +1,7 @@
 import test_tabs { BrowserTab, css, role, wait }
-import ./playing { buy_tip, mentions, open_pan, pan_label, start_over, swirl }
+import ./playing {
+  buy_tip, mentions, open_pan, pan_label, saved_weighing, start_over, store, swirl,
+}
 
 with test_tabs
 
@@ -214,25 +216,20 @@ test "the same swirls without their tip's fee are practice, even if the row was 
 test "a saved game is marked as practice exactly when it differs from its pan's first weighing" {
   set_time_limit(120s)
   attempt = `{"number":8,"swirls":["royal","luck","agate","noon","noon"]}`
-  other_row = row_of(9, 3, 27, 0)
+  other = saved_weighing(9, (3, 27), "sal", (3, 28))
   tab = open_pan()
   for (nuggets, gravel, tips, mark) in [
     (0, 153, 0, ""), (1, 153, 0, " (practice)"), (0, 152, 0, " (practice)"),
     (0, 153, 1, " (practice)"),
   ] {
+    first = saved_weighing(8, (nuggets, gravel), "sal", (3, 28), tips: tips)
     for list in ["log", "removed"] {
-      rows = "\"{list}\":[{other_row},{row_of(8, nuggets, gravel, tips)}]"
-      tab.store(:local, "panning-for-words", "\{\"attempts\":[{attempt}],{rows}}")
+      rows = "\"{list}\":[{other},{first}]"
+      store(tab, "\{\"attempts\":[{attempt}],{rows}}")
       tab.reload()
       expect (rows, copy_result(tab)[1]) == (rows, "⚫⚫⚫ 0.0% pure, $0.00{mark}")
     }
   }
-}
-
-fn row_of(number: Int, nuggets: Int, gravel: Int, tips: Int) -> Text {
-  yours = "\{\"nuggets\":{nuggets},\"gravel\":{gravel}}"
-  "\{\"number\":{number},\"yours\":{yours},\"tips\":{tips},"
-    + `"rival":"sal","theirs":{"nuggets":3,"gravel":28}}`
 }
 
 test "on a phone, watching the rival brings the pan back into sight" {

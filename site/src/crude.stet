@@ -10,7 +10,7 @@ const crude_words = [
 ]
 
 pub fn is_crude(text: Str) -> Bool {
-  // The owner named these.
+  // These must stay on the list, and the rest are a matter of judgment.
   claim if text is "cock" | "cocks" | "sex" | "sexes" | "sexed" | "sexy" { result }
 
   crude_words.has(text)

@@ -1,5 +1,5 @@
 import test_tabs { BrowserTab, css, open_blank_tab, wait }
-import ./playing { open_pan, saved_game, still_desktop }
+import ./playing { first_game, open_pan, saved_game, still_desktop }
 
 with test_tabs
 
@@ -8,7 +8,7 @@ fn has_focus(tab: BrowserTab) -> Bool { tab.count(css("body :focus")) == 1 }
 // This finds the controls by Tab, so it covers any that are added. The wait outlasts a replay.
 test "no button leaves the keyboard without a focus, at once or when its work is done" {
   set_time_limit(300s)
-  swirls = ["introduces", "milkshake", "warping", "noon", "noon"][..each(4, 5)]
+  swirls = first_game[..each(4, 5)]
   var tried = List<Text>(), dropped = List<Text>()
   loop {
     tab = open_pan(saved: saved_game(swirls, tips: ["reproductions"]), device: still_desktop)

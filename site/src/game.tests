@@ -1,10 +1,11 @@
 import random
 import test_tabs { BrowserTab, css, open_blank_tab, wait }
-import ./playing { Device, buy_tip, open_pan, pan_label, store, swirl, tips_shown }
+import ./playing {
+  Device, buy_tip, five_noons, middling_game, open_pan, pan_label, store, swirl, swirled,
+  tips_shown,
+}
 
 with test_tabs
-
-fn swirled(tab: BrowserTab) -> List<Text> { tab.texts(css(".ledger b")) }
 
 test "an address with no pan, or an impossible one, opens today's" {
   set_time_limit(120s)
@@ -135,7 +136,7 @@ test "a bookmark opens today's pan, days after a reload kept an old one" {
   tab.reload()
   expect tab.title() == "Panning for Words, No. 59" and swirled(tab) == ["noon"]
   tab.click("Today's pan")
-  swirl(tab, ["noon", "noon", "noon", "noon", "noon"])
+  swirl(tab, five_noons)
   tab.hide()
   wait(48h)
   tab.show()
@@ -245,7 +246,7 @@ test "two tabs share one pan's five swirls" {
   swirl(second, ["whisper", "clay"])
   second.type("Your word", "late")
   swirl(first, ["noon"])
-  expect second.texts(css(".side.player b")) == ["strong", "medial", "whisper", "clay", "noon"]
+  expect second.texts(css(".side.player b")) == middling_game
   expect second.count(css("#word")) == 0
 }
 

@@ -14,7 +14,7 @@ pub fn would_wash(swirl: Str, word: Str) -> Bool {
   shared.size >= 3
 }
 
-// The best word and its count, from the ticket's words.
+// The best word and its count, worked out plainly from the rule in README.md.
 pub fn plain_best_word(pan: Pan, lexicon: Lexicon, passed_over: [Text]) -> (Text, Int)? {
   (gold, gravel) = (pan.gold(), pan.gravel())
   var best = "", most = 0

@@ -2,7 +2,7 @@ import test_tabs { BrowserTab, css, role, wait }
 import ./deal { Deal }
 import ./helpers { would_wash }
 import ./lexicon { Lexicon }
-import ./playing { open_pan, saved_game, store, swirl }
+import ./playing { middling_game, open_pan, saved_game, store, swirl }
 
 with test_tabs
 
@@ -47,7 +47,7 @@ fn expect_listed(tab: BrowserTab, gold: Str, swirls: [Str]) {
 test "during a replay, the list has the words of the pan that's shown" {
   set_time_limit(120s)
   tab = open_pan()
-  swirl(tab, ["strong", "medial", "whisper", "clay", "noon"])
+  swirl(tab, middling_game)
   tab.click(role(:button, "medial −49 gray"))
   tab.click("List the words")
   expect_listed(tab, "royal, luck, agate", ["strong", "medial"])
@@ -64,7 +64,7 @@ test "during a replay, the list has the words of the pan that's shown" {
 
   tab.click("Stop watching")
   tab.click("List the words")
-  expect_listed(tab, "luck, agate", ["strong", "medial", "whisper", "clay", "noon"])
+  expect_listed(tab, "luck, agate", middling_game)
 }
 
 test "a hint for one pan isn't typed into the next" {

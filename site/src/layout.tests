@@ -1,6 +1,6 @@
 // What can be seen on a small screen, or in a window that's been zoomed in.
 import test_tabs { BoundingBox, BrowserTab, css, open_blank_tab }
-import ./playing { open_pan, saved_game, touch_screen }
+import ./playing { five_noons, open_pan, saved_game, touch_screen }
 
 with test_tabs
 
@@ -21,8 +21,7 @@ test "on a small phone, the help opens at its beginning" {
 
 test "on a narrow phone, the weighing isn't cut off" {
   set_time_limit(120s)
-  saved = saved_game(["noon", "noon", "noon", "noon", "noon"])
-  tab = open_pan(saved: saved, device: touch_screen(320, 568))
+  tab = open_pan(saved: saved_game(five_noons), device: touch_screen(320, 568))
   expect not tab.overflows_horizontally(css(".desk"))
 }
 

@@ -2,10 +2,9 @@ import test_tabs { BrowserTab, css, open_blank_tab, role, wait }
 import ./deal { Deal }
 import ./helpers { would_wash }
 import ./lexicon { Lexicon }
-import ./playing { open_pan, saved_game, start_over, still_desktop }
+import ./playing { idas_game, open_pan, sals_game, saved_game, start_over, still_desktop }
 
 const highlights = ["white", "#00569c", "#c21d00"]
-const thorough_game = ["introduces", "milkshake", "warping", "fellowship", "subatomic"]
 
 // What the canvas says now. In a stone's word, the letters that are highlighted are capitals.
 shared type Reader { top_rim: Text = "", bottom_rim: Text = "", stones: List<Text> = [] }
@@ -83,8 +82,7 @@ test "each word that's left is written out, with the letters that it shares high
 
 test "a replay stamps the rim with the rival's name, and their swirls so far" {
   set_time_limit(300s)
-  sals_game = ["orients", "audible", "hackers", "placing", "lawsuit"]
-  tab = open_pan(saved: saved_game(thorough_game, rival: "sal"), device: still_desktop)
+  tab = open_pan(saved: saved_game(idas_game, rival: "sal"), device: still_desktop)
   wait(1s)
   tab.click("Watch Sal pan")
   for turn in 0..=5 {
@@ -102,7 +100,7 @@ test "a replay stamps the rim with the rival's name, and their swirls so far" {
 
 test "starting over takes the rival's name and words off the canvas" {
   set_time_limit(300s)
-  tab = open_pan(saved: saved_game(thorough_game), device: still_desktop)
+  tab = open_pan(saved: saved_game(idas_game), device: still_desktop)
   wait(1s)
   tab.click("Watch Pete pan")
   wait(5200ms)

@@ -1,6 +1,9 @@
 import random
 import test_tabs { BrowserTab, css }
-import ./playing { open_pan, row_cells, saved_logbook, saved_weighing, start_over, store, swirl }
+import ./playing {
+  first_game, open_pan, petes_game, row_cells, sals_game, saved_logbook, saved_weighing, start_over,
+  store, swirl,
+}
 
 with test_tabs
 
@@ -15,7 +18,7 @@ test "a pan is logged when it's first weighed, and a second try doesn't replace 
   swirl(tab, ["noon"])
   expect tab.count(css(".practice")) == 0
   start_over(tab)
-  swirl(tab, ["orients", "audible", "hackers", "placing", "lawsuit"])
+  swirl(tab, sals_game)
   expect tab.texts(css(".practice"))
     == ["The logbook keeps your first weighing of this pan, $65.00."]
 
@@ -27,13 +30,12 @@ test "the logbook names the rival who was chosen at the weighing, with their sco
   set_time_limit(120s)
   tab = open_pan()
 
-  // These earn $204.30, which beats Pete, ties with Sal and loses to Ida.
-  swirls = ["orients", "audible", "hackers", "placing", "lawsuit"]
+  // Sal's swirls earn $204.30, which beats Pete, ties with her and loses to Ida.
   for (rival, result) in [("sal", "Tied with Sal"), ("ida", "Lost to Ida"), ("pete", "Beat Pete")] {
     store(tab, none)
-    swirl(tab, swirls[..4])
+    swirl(tab, sals_game[..4])
     tab.type("Rival", rival)
-    swirl(tab, swirls[4..])
+    swirl(tab, sals_game[4..])
 
     // Choosing someone else afterward doesn't rewrite it.
     tab.type("Rival", if rival == "pete" { "ida" } else { "pete" })
@@ -90,14 +92,14 @@ fn open_row(tab: BrowserTab, number: Int) {
 test "a logged pan opens against its row's rival, and leaves the choice alone" {
   set_time_limit(120s)
   tab = open_pan()
-  swirl(tab, ["introduces", "milkshake", "warping", "noon", "noon"])
+  swirl(tab, first_game)
   expect tab.texts(css("h2")) == ["Eureka! You beat Pete by $56.70."]
   tab.visit("/?pan=9")
   tab.type("Rival", "ida")
 
   open_row(tab, 8)
   expect tab.texts(css("h2")) == ["Eureka! You beat Pete by $56.70."]
-  expect tab.texts(css(".side.rival b")) == ["arise", "crone", "outer", "ailed", "tails"]
+  expect tab.texts(css(".side.rival b")) == petes_game
   tab.back()
   expect tab.address() == "/?pan=9" and tab.value("Rival") == "ida"
 
@@ -108,7 +110,7 @@ test "a logged pan opens against its row's rival, and leaves the choice alone" {
   expect row_cells(tab) == ["No. 8", "68.9%", "$206.70", "Beat Pete"]
 }
 
-// A plain model of who each pan is shown against, from the ticket's words.
+// A plain model of who each pan is shown against, written apart from the game's code.
 type Session {
   number: Int = 8,
   chosen: Text = "pete",

@@ -17,7 +17,7 @@ fn tip_after(number: Int, swirls: [Text], lexicon: Lexicon) -> Text {
   "{tip.word.text} {tip.gravel}"
 }
 
-test "the tips that the owner worked out" {
+test "tips on pans 8 and 9 match those that were worked out apart from the game" {
   set_time_limit(120s)
   lexicon = Lexicon.built_in()
   expect tip_after(8, [], lexicon) == "reproductions 136"

@@ -2,7 +2,7 @@ import test_tabs { BoundingBox, BrowserTab, css, open_blank_tab, wait }
 import ./deal { Deal }
 import ./helpers { would_wash }
 import ./lexicon { Lexicon }
-import ./playing { Device, open_pan, saved_game, still_desktop, swirl }
+import ./playing { Device, five_noons, idas_game, open_pan, saved_game, still_desktop, swirl }
 
 with test_tabs
 
@@ -124,16 +124,15 @@ test "clicking a gray word gives its hint, and clicking gold gives none" {
 
 test "a hint that's taken after the weighing doesn't color the pan" {
   set_time_limit(120s)
-  swirls = ["introduces", "milkshake", "warping", "fellowship", "subatomic"]
   tab = open_pan()
-  swirl(tab, swirls[..4])
+  swirl(tab, idas_game[..4])
   tab.click("List the words")
   tab.click("army")
-  swirl(tab, swirls[4..])
+  swirl(tab, idas_game[4..])
   tab.click("Try it")
   wait(3s)
   box = tab.bounding_box(css("#pan"))
-  expect laid_out(swirls).map(stone => color_of(tab, box, stone))
+  expect laid_out(idas_game).map(stone => color_of(tab, box, stone))
     == List<Text>.filled(14, "gray") + List<Text>.filled(3, "gold")
 }
 
@@ -141,7 +140,7 @@ test "a replay colors the stones that the rival's next word will wash" {
   set_time_limit(120s)
   tab = open_pan()
   tab.set_reduced_motion(true)
-  swirl(tab, ["noon", "noon", "noon", "noon", "noon"])
+  swirl(tab, five_noons)
   tab.click("Watch Pete pan")
   wait(5200ms)
   box = tab.bounding_box(css("#pan"))

@@ -2,6 +2,16 @@
 // "agate", were worked out apart from the game.
 import test_tabs { BrowserTab, css, open_blank_tab }
 
+// On pan 8, the first of these beats Pete, the second loses a nugget, and the third washes nothing.
+pub const first_game: List<Text> = ["introduces", "milkshake", "warping", "noon", "noon"]
+pub const middling_game: List<Text> = ["strong", "medial", "whisper", "clay", "noon"]
+pub const five_noons: List<Text> = ["noon", "noon", "noon", "noon", "noon"]
+
+// The rivals' own swirls on pan 8.
+pub const petes_game: List<Text> = ["arise", "crone", "outer", "ailed", "tails"]
+pub const sals_game: List<Text> = ["orients", "audible", "hackers", "placing", "lawsuit"]
+pub const idas_game: List<Text> = ["introduces", "milkshake", "warping", "fellowship", "subatomic"]
+
 // This is spelled out apart from the game's own, so that the tests fail if that changes.
 pub const storage_key = "panning-for-words"
 
@@ -81,6 +91,9 @@ pub fn swirl(tab: BrowserTab, words: [Str]) {
     tab.press("enter")
   }
 }
+
+// The player's swirls as the desk lists them, in play or after the weighing.
+pub fn swirled(tab: BrowserTab) -> List<Text> { tab.texts(css(".ledger b, .side.player b")) }
 
 pub fn pan_label(tab: BrowserTab) -> Text { tab.name_of(css("#pan")) }
 

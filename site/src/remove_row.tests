@@ -2,13 +2,11 @@ import random
 import test_tabs { BrowserTab, css, open_blank_tab, wait }
 import ./assay { dollars }
 import ./playing {
-  buy_tip, open_pan, pay_shown, row_cells, saved_logbook, saved_weighing, start_over, store, stored,
-  swirl, tips_shown, touch_screen,
+  buy_tip, first_game, five_noons, open_pan, pay_shown, row_cells, saved_logbook, saved_weighing,
+  start_over, store, stored, swirl, tips_shown, touch_screen,
 }
 
 with test_tabs
-
-const five_noons = ["noon", "noon", "noon", "noon", "noon"]
 
 // What the browser kept of the three games in the first test, before rows could be removed.
 const three_games = `{"rival":"pete","attempts":[`
@@ -50,7 +48,7 @@ fn has_focus_in_logbook(tab: BrowserTab) -> Bool {
 test "Remove asks first, and after a yes the row is gone for good" {
   set_time_limit(120s)
   tab = open_pan()
-  swirl(tab, ["introduces", "milkshake", "warping", "noon", "noon"])
+  swirl(tab, first_game)
   tab.visit("/?pan=9")
   swirl(tab, five_noons)
   tab.visit("/?pan=10")
@@ -222,8 +220,8 @@ test "on any screen, the button leaves room for the longest figures" {
   }
 }
 
-// A plain model of the logbook, from the ticket's words. A question stays up while the other tab
-// acts.
+// A plain model of the logbook, written apart from the game's code. A question stays up while the
+// other tab acts.
 test "however two tabs ask and answer, just the agreed rows go, and the totals add up the rest" {
   set_time_limit(300s)
   var rng = random.new(each(1, 2, 3))

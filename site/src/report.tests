@@ -1,6 +1,7 @@
 import test_tabs { BrowserTab, css }
 import ./playing {
-  buy_tip, open_pan, pay_shown, read_logbook, saved_game, store, swirl, tips_shown,
+  buy_tip, five_noons, middling_game, open_pan, pay_shown, read_logbook, saved_game, store, swirl,
+  swirled, tips_shown,
 }
 
 with test_tabs
@@ -54,24 +55,23 @@ test "a swirl that lost gold is never the best, and with none left there's nothi
 
 test "the report closes when its pan or its swirls change, and for nothing else" {
   set_time_limit(120s)
-  noons: List<Str> = ["noon", "noon", "noon", "noon", "noon"]
   tab = open_pan()
-  swirl(tab, noons)
+  swirl(tab, five_noons)
   tab.click("Assayer's report")
-  store(tab, saved_game(noons, rival: "sal"))
+  store(tab, saved_game(five_noons, rival: "sal"))
   expect is_open(tab)
   store(tab, saved_game(["strong", "noon", "noon", "noon", "noon"]))
   expect not is_open(tab)
 
   // It doesn't come back by itself when the pan is weighed again.
   tab.click("Assayer's report")
-  store(tab, saved_game(noons[..4]))
+  store(tab, saved_game(five_noons[..4]))
   swirl(tab, ["noon"])
   expect not is_open(tab)
 
   // Both of these pans are weighed, with the same swirls.
   tab.click("Today's pan")
-  swirl(tab, noons)
+  swirl(tab, five_noons)
   tab.click("Assayer's report")
   expect is_open(tab)
   tab.back()
@@ -79,8 +79,6 @@ test "the report closes when its pan or its swirls change, and for nothing else"
 }
 
 fn retry_button(row: Int) -> Text { css("tbody tr:nth-child({row}) button") }
-
-fn swirled(tab: BrowserTab) -> List<Text> { tab.texts(css(".ledger b, .side.player b")) }
 
 test "Retry from here asks first, keeps the swirls before its row, and begins practice" {
   set_time_limit(120s)
@@ -124,13 +122,12 @@ test "Retry from here asks first, keeps the swirls before its row, and begins pr
 test "each row retries from its own swirl, even if a saved word was left out" {
   set_time_limit(120s)
   tab = open_pan()
-  game: List<Text> = ["strong", "medial", "whisper", "clay", "noon"]
   for row in 1..=5 {
     store(tab, saved_game(["abcdefgh", "strong", "medial", "whisper", "clay", "noon"]))
     tab.click("Assayer's report")
     tab.click(retry_button(row))
     tab.click("Erase swirls")
-    expect swirled(tab) == game[..row - 1]
+    expect swirled(tab) == middling_game[..row - 1]
   }
 }
 

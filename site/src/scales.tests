@@ -1,5 +1,7 @@
 import test_tabs { css }
-import ./playing { open_pan, pay_shown, read_logbook, saved_game, start_over, store, swirl }
+import ./playing {
+  first_game, open_pan, pay_shown, read_logbook, saved_game, start_over, store, swirl,
+}
 
 with test_tabs
 
@@ -28,7 +30,7 @@ test "the verdict, the logbook and the copied result all go by the pay" {
   set_time_limit(120s)
   tab = open_pan()
   tips: List<Str> = ["reproductions", "milkshakes", "wrappings"]
-  swirls: List<Str> = ["introduces", "milkshake", "warping", "noon"]
+  swirls = first_game[..4]
   store(tab, saved_game(swirls, tips: tips))
   swirl(tab, ["noon"])
   expect tab.texts(css("h2:not(.won)")) == ["Pete wins by $3.30."]

@@ -1,5 +1,5 @@
 import test_tabs
-import ./playing { open_pan, saved_game, start_over, store, swirl }
+import ./playing { first_game, open_pan, saved_game, start_over, store, swirl }
 
 type Ear {}
 
@@ -27,7 +27,7 @@ test "each swirl sounds once, and tells of lost gold or a win" {
 
   // This pan passes Pete's at its third swirl, but hasn't won until its fifth.
   start_over(tab)
-  swirl(tab, ["introduces", "milkshake", "warping", "noon", "noon"])
+  swirl(tab, first_game)
   expect heard()[5..] == ["water", "water", "water", "water", "won"]
 }
 
@@ -62,7 +62,7 @@ test "the winning sound goes by the pay, even if this tab missed the buying" {
   set_time_limit(120s)
   tab = open_pan()
   tips: List<Str> = ["reproductions", "milkshakes", "wrappings"]
-  swirls: List<Str> = ["introduces", "milkshake", "warping", "noon"]
+  swirls = first_game[..4]
   for count in [2, 3] {
     store(tab, saved_game(swirls))
     store(tab, saved_game(swirls, tips: tips[..count]), is_heard: false)

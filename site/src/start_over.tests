@@ -1,9 +1,7 @@
 import test_tabs { BrowserTab, css }
-import ./playing { open_pan, pan_label, saved_game, start_over, store, swirl }
+import ./playing { open_pan, pan_label, saved_game, start_over, store, swirl, swirled }
 
 with test_tabs
-
-fn swirled(tab: BrowserTab) -> List<Text> { tab.texts(css(".ledger b, .side.player b")) }
 
 test "Start over asks first, and only erases when it's told to" {
   set_time_limit(120s)

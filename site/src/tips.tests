@@ -1,8 +1,8 @@
 import random
 import test_tabs { BrowserTab, css }
 import ./playing {
-  buy_tip, mentions, open_pan, pan_label, pay_shown, read_logbook, saved_game, saved_logbook,
-  saved_weighing, start_over, store, swirl, tips_shown,
+  buy_tip, five_noons, mentions, open_pan, pan_label, pay_shown, read_logbook, saved_game,
+  saved_logbook, saved_weighing, start_over, store, swirl, tips_shown,
 }
 
 with test_tabs
@@ -173,7 +173,7 @@ test "a frozen tab that asks is answered for the pan as it now stands" {
   tab.click("Ask the assayer")
   expect tab.value("Your word") == "milkshakes" and not is_offering(tab)
 
-  store(tab, saved_game(["noon", "noon", "noon", "noon", "noon"]), is_heard: false)
+  store(tab, saved_game(five_noons), is_heard: false)
   tab.click("Ask the assayer")
   expect tab.is_visible("Pete wins by $80.10.") and not is_offering(tab)
 }
@@ -244,7 +244,7 @@ test "however two tabs ask, buy, swirl and start over, each tip that's shown is 
   // With nothing washed, the pan is worth $69.90.
   tab = open_pan()
   if not tab.is_disabled("Start over") { start_over(tab) }
-  swirl(tab, ["noon", "noon", "noon", "noon", "noon"])
+  swirl(tab, five_noons)
   pay = ["$49.90 after 1 tip", "$29.90 after 2 tips", "$9.90 after 3 tips"][shown.size - 1]
   expect read_logbook(tab).ends_with("| {pay} | Lost to Pete")
 }

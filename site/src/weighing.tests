@@ -1,15 +1,10 @@
 import test_tabs { BrowserTab, css, role, wait }
 import ./playing {
-  buy_tip, mentions, open_pan, pan_label, saved_weighing, start_over, store, swirl,
+  buy_tip, first_game, idas_game, mentions, middling_game, open_pan, pan_label, petes_game,
+  sals_game, saved_weighing, start_over, store, swirl,
 }
 
 with test_tabs
-
-const middling_game = ["strong", "medial", "whisper", "clay", "noon"]
-const first_game = ["introduces", "milkshake", "warping", "noon", "noon"]
-const petes_game = ["arise", "crone", "outer", "ailed", "tails"]
-const sals_game = ["orients", "audible", "hackers", "placing", "lawsuit"]
-const idas_game = ["introduces", "milkshake", "warping", "fellowship", "subatomic"]
 
 fn scales(tab: BrowserTab) -> List<Text> { tab.texts(css(".worth, .scale small")) }
 

@@ -1,7 +1,7 @@
 #!/usr/bin/env node
 // Ends Chromium's graphics process, which wipes the page's canvases, and sees that they come back.
 import assert from "node:assert/strict";
-import { withTab } from "./support/chromium.mjs";
+import { firstGame, withTab } from "./support/chromium.mjs";
 
 // A canvas's picture is read from a copy, since Chromium stops using its graphics process for one
 // that's read directly.
@@ -47,8 +47,6 @@ const withGame = (swirls, steps) =>
     for (const word of swirls) await tab.swirl(word);
     await steps(tab);
   });
-
-const firstGame = ["introduces", "milkshake", "warping", "noon", "noon"];
 
 // After the weighing, twice.
 await withGame(firstGame, async (tab) => {

@@ -1,3 +1,4 @@
+import clock { FakeClock }
 import random
 import test_tabs { BrowserTab, css, open_blank_tab, wait }
 import ./playing {
@@ -144,6 +145,23 @@ test "a bookmark opens today's pan, days after a reload kept an old one" {
   expect tab.title() == "Panning for Words, No. 62"
   tab.visit("/?pan=59")
   expect swirled(tab) == ["noon"]
+}
+
+// This is 09:00 UTC on 9 January 2027.
+const day_of_pan_9_ms = 1_799_485_200_000
+
+test "an impossible number is treated as none" with Clock = FakeClock { ms: day_of_pan_9_ms } {
+  set_time_limit(120s)
+  tab = open_pan("/?pan=gold")
+  expect tab.title() == "Panning for Words, No. 9"
+  swirl(tab, ["noon"])
+  tab.hide()
+  wait(24h)
+  tab.show()
+  tab.reload()
+  expect tab.title() == "Panning for Words, No. 9" and swirled(tab) == ["noon"]
+  visit_afresh(tab, "/?pan=gold")
+  expect tab.title() == "Panning for Words, No. 10" and swirled(tab) == []
 }
 
 test "Back from another page returns to yesterday's unfinished game" {

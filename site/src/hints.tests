@@ -2,7 +2,7 @@ import test_tabs { BrowserTab, css, role, wait }
 import ./deal { Deal }
 import ./helpers { would_wash }
 import ./lexicon { Lexicon }
-import ./playing { middling_game, open_pan, saved_game, store, swirl }
+import ./playing { first_game, middling_game, open_pan, saved_game, store, swirl }
 
 with test_tabs
 
@@ -21,6 +21,24 @@ test "the list has the words that are left, and a hint does what it says" {
   expect tab.texts(css("dialog b")) == ["royal, luck, agate"]
   left = tab.texts(css("dialog li"))
   expect left.has("geek") and not left.has("army")
+}
+
+test "the list says when no gold is left" {
+  set_time_limit(120s)
+  tab = open_pan()
+  swirl(tab, ["regularly", "clutch"])
+  tab.click("List the words")
+  expect tab.is_visible("Gold: none") and tab.count(css("dialog li")) == 125
+}
+
+test "a hint on a weighed pan can't be tried" {
+  set_time_limit(120s)
+  tab = open_pan()
+  swirl(tab, first_game)
+  tab.click("List the words")
+  tab.click(role(:button, "army"))
+  expect tab.is_visible("“arm” washes away “army”, and spares the gold.")
+  expect tab.is_visible(role(:button, "OK")) and not tab.is_visible("Try it")
 }
 
 test "a hint isn't a crude word" {

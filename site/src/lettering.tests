@@ -2,7 +2,9 @@ import test_tabs { BrowserTab, css, open_blank_tab, role, wait }
 import ./deal { Deal }
 import ./helpers { would_wash }
 import ./lexicon { Lexicon }
-import ./playing { idas_game, open_pan, sals_game, saved_game, start_over, still_desktop }
+import ./playing {
+  first_game, idas_game, open_pan, pan_label, sals_game, saved_game, start_over, still_desktop,
+}
 
 const highlights = ["white", "#00569c", "#c21d00"]
 
@@ -96,6 +98,24 @@ test "a replay stamps the rim with the rival's name, and their swirls so far" {
 
   tab.click(css(".side.player button", showing: "milkshake"))
   expect rim() == ("INTRODUCES · MILKSHAKE", "YOUR PAN · No. 8")
+}
+
+test "picking another rival shows their pan after the same number of swirls" {
+  set_time_limit(300s)
+  tab = open_pan(device: still_desktop)
+  for word in first_game {
+    tab.paste("Your word", word)
+    tab.press("enter")
+  }
+
+  tab.click(css(".side.rival button", showing: "crone"))
+  expect rim() == ("ARISE · CRONE", "PETE'S PAN · No. 8")
+  expect pan_label(tab) == "A pan with 3 golden and 109 gray words"
+
+  tab.type("Rival", "sal")
+  expect tab.texts(css(".side.rival [aria-pressed=true] b")) == ["audible"]
+  expect rim() == ("ORIENTS · AUDIBLE", "SAL'S PAN · No. 8")
+  expect pan_label(tab) == "A pan with 3 golden and 68 gray words"
 }
 
 test "starting over takes the rival's name and words off the canvas" {

@@ -129,4 +129,10 @@ pub fn buy_tip(tab: BrowserTab) -> Text {
   tab.value("Your word")
 }
 
+// Returns the lines that are then on the clipboard.
+pub fn copy_result(tab: BrowserTab) -> List<Text> {
+  tab.click("Copy result")
+  (tab.copied() else "").lines().map(line => copy line)
+}
+
 pub fn tips_shown(tab: BrowserTab) -> List<Text> { tab.texts(css(".assayer li")) }

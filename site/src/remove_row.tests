@@ -166,6 +166,24 @@ test "a second try is practice and isn't logged, whenever the row is removed" {
     == ["You removed this pan from the logbook, and it won't be logged again."]
 }
 
+test "starting a removed pan over takes its tips and their fees, as the question says" {
+  set_time_limit(120s)
+  tab = open_pan("/?pan=10")
+  expect buy_tip(tab) == "demographics"
+  expect pay_shown(tab) == "$49.90" and tab.is_disabled("Start over")
+  swirl(tab, ["demographics", "noon", "noon", "noon", "noon"])
+  tab.click("Logbook")
+  remove(tab, 10)
+  tab.click("Close")
+
+  tab.click("Start over")
+  expect tab.is_visible(
+    "Your swirls on pan 10 will be erased. So will your tips and their fees. This can't be undone."
+  )
+  tab.click("Erase swirls")
+  expect pay_shown(tab) == "$69.90" and tips_shown(tab) == []
+}
+
 test "removing a row doesn't change who its pan is shown against" {
   set_time_limit(120s)
   tab = open_three_games(8)

@@ -1,7 +1,7 @@
 import test_tabs { BrowserTab, css }
 import ./playing {
-  buy_tip, five_noons, middling_game, open_pan, pay_shown, read_logbook, saved_game, store, swirl,
-  swirled, tips_shown,
+  buy_tip, copy_result, first_game, five_noons, middling_game, open_pan, pay_shown, read_logbook,
+  saved_game, store, swirl, swirled, tips_shown,
 }
 
 with test_tabs
@@ -117,6 +117,20 @@ test "Retry from here asks first, keeps the swirls before its row, and begins pr
     "Eureka! You beat Pete by $64.20.",
     "The logbook keeps your first weighing of this pan, $174.20.",
   ]
+}
+
+test "a retry from the first row starts over, and other swirls to the same result aren't practice" {
+  set_time_limit(120s)
+  tab = open_pan()
+  swirl(tab, first_game)
+  tab.click("Assayer's report")
+  tab.click(retry_button(1))
+  expect tab.is_visible("Start this pan over?")
+  tab.click("Erase swirls")
+  swirl(tab, ["warping", "noon", "milkshake", "noon", "introduces"])
+  expect tab.texts(css(".side.player .haul"))
+    == ["−50 gray", "−0 gray", "−50 gray", "−0 gray", "−70 gray"]
+  expect tab.count(css(".practice")) == 0 and copy_result(tab)[1] == "🟡🟡🟡 68.9% pure, $206.70"
 }
 
 test "each row retries from its own swirl, even if a saved word was left out" {

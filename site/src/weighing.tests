@@ -1,7 +1,7 @@
 import test_tabs { BrowserTab, css, role, wait }
 import ./playing {
-  buy_tip, first_game, idas_game, mentions, middling_game, open_pan, pan_label, petes_game,
-  sals_game, saved_weighing, start_over, store, swirl,
+  buy_tip, copy_result, first_game, idas_game, mentions, middling_game, open_pan, pan_label,
+  petes_game, sals_game, saved_weighing, start_over, store, swirl,
 }
 
 with test_tabs
@@ -162,9 +162,14 @@ test "the copied result has the figures and a link, and none of the words" {
   expect lines.size == 4 and lines[3].starts_with("http") and lines[3].ends_with("/?pan=8")
 }
 
-fn copy_result(tab: BrowserTab) -> List<Text> {
-  tab.click("Copy result")
-  (tab.copied() else "").lines().map(line => copy line)
+test "picking another rival changes the verdict and the copied result, which isn't practice" {
+  set_time_limit(120s)
+  tab = open_pan()
+  swirl(tab, first_game)
+  tab.type("Rival", "ida")
+  expect tab.texts(css("h2")) == ["Ida wins by $36.30."]
+  expect copy_result(tab)[1..3] == ["🟡🟡🟡 68.9% pure, $206.70", "Old Ida made $243.00"]
+  expect tab.is_visible("Copied, with a link to this pan.")
 }
 
 test "a result from practice says so, unless it's the same as the first" {

@@ -13,6 +13,8 @@ const { CHROME, CHROME_PATH, PATH, SITE, SKIP_FILE } = process.env;
 const patience = 60_000;
 const types = { ".html": "text/html", ".js": "text/javascript", ".css": "text/css" };
 
+export const firstGame = ["introduces", "milkshake", "warping", "noon", "noon"];
+
 function findChromium() {
   const names = ["chromium", "chromium-browser", "google-chrome", "chrome-headless-shell"];
   const onPath = PATH.split(delimiter).flatMap((folder) => names.map((name) => join(folder, name)));

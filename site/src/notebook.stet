@@ -1,9 +1,8 @@
 // What the browser keeps between visits. A pan is saved as just its swirls and its tips, and is
 // played again from them.
 import json { Json }
-import time
 import ./assay { Assay, Pay, TipCount, tips_allowed }
-import ./deal { PanNumber, last_number }
+import ./deal { PanNumber }
 import ./opponent { Opponent }
 import ./pan { Pan }
 import ./rival { Rival }
@@ -181,10 +180,4 @@ pub fn Notebook.entry_for(self, number: PanNumber) -> Entry? {
 
   @log.first_where(entry => entry.number == number)
     else @removed.first_where(entry => entry.number == number)
-}
-
-// Pan 1 was the first of January 2027.
-pub fn pan_of_the_day(day: time.Date) -> PanNumber {
-  first_day = time.Date.parse("2027-01-01") else panic("that's a date")
-  1 + (Int(day.day_number()) - first_day.day_number()).floor_mod(last_number)
 }

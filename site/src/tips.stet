@@ -8,6 +8,7 @@ import ./assayer { Advice }
 import ./game
 import ./notebook { Attempt }
 import ./opponent { tip_for }
+import ./saves
 import ./wording { gray_words, tip_price }
 
 pub view AskTheAssayer() {
@@ -28,7 +29,7 @@ action ask() {
   skip if running
 
   // News from another tab clears the field and takes down offers, so it has to land first.
-  game.catch_up()
+  saves.catch_up()
   await next_draw()
   if game.pan.is_finished() { return }
 

@@ -1,17 +1,14 @@
 // The state of the game, and the moves that change it. The address says which pan is in play, and
 // the notebook has its swirls and its tips.
-import browser
-import router
 import tasks
 import ./address
 import ./assay { Pay }
 import ./deal { Deal, PanNumber, another_number, last_number }
 import ./lexicon { Lexicon }
 import ./notebook { Attempt, Terms }
-import ./opponent { Opponent }
 import ./pan { Pan }
-import ./rival { Rival }
 import ./saves
+import ./shown_rival
 import ./sound { Speaker }
 import ./word { Word }
 
@@ -19,20 +16,11 @@ pub var lexicon = Lexicon.built_in()
 
 pub live number = address.pan_number
 
-live deal = Deal.numbered(@number, @lexicon)
+pub live deal = Deal.numbered(@number, @lexicon)
 pub live swirls = saves.latest.swirls(@number)
 pub live pan = Pan.replayed(@deal, @swirls, @lexicon)
 pub live tips = saves.latest.tips(@number)
 pub live pay = Pay { assay: @pan.assay(), tips: @tips.size }
-
-// An unfinished pan follows the choice of rival, and a weighed one keeps its own while it's open.
-live chosen_rival = saves.latest.rival
-var kept_rival: Rival? = none
-pub live rival = if @pan.is_finished() { @kept_rival else @chosen_rival } else { @chosen_rival }
-pub live opponent = Opponent(@rival, @deal, @lexicon)
-
-// This is none until the player's pan has been weighed.
-pub live rival_pan = @opponent.shown_to(@pan)
 
 pub live is_muted = saves.latest.is_muted
 pub live log = saves.latest.log
@@ -50,26 +38,6 @@ task clear_the_field {
   restart on @pan
 
   set_typed("")
-}
-
-task open_against_the_logged_rival {
-  restart on router.url, @first_weighing
-
-  @kept_rival = if @pan.is_finished() { @first_weighing?.rival } else { none }
-}
-
-// A second try has no row of its own to say who was played.
-task keep_the_rival_played {
-  restart on @pan.is_finished()
-
-  @kept_rival = if @pan.is_finished() { @rival } else { none }
-}
-
-// Back may bring the page out of the browser's cache just as it was left, or end at its address.
-task hear_of_returns {
-  window.on_pageshow(event => if event.persisted { reopen() })
-  window.on_popstate(_ => reopen())
-  await until false
 }
 
 pub fn set_typed(text: Str) {
@@ -105,7 +73,7 @@ fn play_sound(swirled: Pan, is_off: Bool) {
   if is_off { return }
   has_lost_gold = swirled.gold() != swirled.after(swirled.swirls.size - 1).gold()
   swirled_pay = Pay { assay: swirled.assay(), tips: @tips.size }
-  has_won = swirled.is_finished() and swirled_pay.against(@opponent.assay()) == :won
+  has_won = swirled.is_finished() and swirled_pay.against(shown_rival.opponent.assay()) == :won
   _ = await Speaker.play_swirl(has_lost_gold, has_won)
 }
 
@@ -126,24 +94,16 @@ pub fn remove_row(at: PanNumber) { saves.change(notebook => notebook.remove_row(
 fn save(changed: Pan) {
   proved require not changed.swirls.is_empty()
 
-  (at, against) = (@number, @opponent)
+  (at, against) = (@number, shown_rival.opponent)
   saves.change(notebook => notebook.save(at, changed, against))
   set_typed("")
 }
 
-pub fn choose_rival(chosen: Rival) {
-  saves.change(notebook => notebook.rival = chosen)
-  if @pan.is_finished() { @kept_rival = chosen }
-}
-
 pub fn set_muted(is_off: Bool) { saves.change(notebook => notebook.is_muted = is_off) }
-
-// Opens the pan afresh, which a link to the present address wouldn't do.
-pub fn reopen() { open_against_the_logged_rival.restart() }
 
 pub fn open_todays_pan() {
   address.go_to(address.todays_pan())
-  reopen()
+  shown_rival.reset()
 }
 
 // Any pan may come next, except this one.

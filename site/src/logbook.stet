@@ -7,6 +7,7 @@ import ./deal { PanNumber }
 import ./game
 import ./notebook { Entry }
 import ./remove_row { Remove }
+import ./shown_rival
 import ./wording
 
 data Row { number: PanNumber, purity: Int, cents: Int, tips: Int, result: Text }
@@ -41,7 +42,7 @@ pub view Logbook(on.close) {
   live table = data_table.table(@rows, row => "{row.number}", @columns, is_paged: false)
 
   fn open(number: Int) {
-    if number == game.number { game.reopen() }
+    if number == game.number { shown_rival.reset() }
     on.close()
   }
 

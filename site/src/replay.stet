@@ -1,6 +1,7 @@
 // Which pan the canvas shows. After the weighing, that can be either prospector's, at any swirl.
 import ./game
 import ./pan { Pan, swirls_allowed }
+import ./shown_rival
 
 pub type Side = player | rival
 
@@ -17,13 +18,13 @@ pub live shown_pan = match @step {
   else => game.pan
 }
 
-pub live shown_draft = match game.rival_pan?.swirls.get(@shown_pan.swirls.size) {
+pub live shown_draft = match shown_rival.pan?.swirls.get(@shown_pan.swirls.size) {
   some(next) if @is_aiming => next
   else => game.draft
 }
 
 pub live owner = if @step?.side == :rival {
-  "{game.rival.nickname.upper_ascii()}'S"
+  "{shown_rival.rival.nickname.upper_ascii()}'S"
 } else {
   "YOUR"
 }
@@ -31,7 +32,7 @@ pub live owner = if @step?.side == :rival {
 pub fn pan_of(side: Side) -> Pan? {
   match side {
     :player => game.pan
-    :rival => game.rival_pan
+    :rival => shown_rival.pan
   }
 }
 

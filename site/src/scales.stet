@@ -2,13 +2,14 @@
 import ./assay { Pay, dollars, top_cents }
 import ./game
 import ./rival { Rival }
+import ./shown_rival
 import ./wording
 
 pub view Scales() {
   <section class="scales" aria-label="The scales">
     <Scale pay={game.pay} is_rival={false}><b>"Your pan"</b></Scale>
-    <Scale pay={Pay { assay: game.opponent.assay(), tips: 0 }} is_rival={true}>
-      <select aria-label="Rival" value={game.rival} on.change={game.choose_rival(value)}>
+    <Scale pay={Pay { assay: shown_rival.opponent.assay(), tips: 0 }} is_rival={true}>
+      <select aria-label="Rival" value={shown_rival.rival} on.change={shown_rival.pick(value)}>
         for rival in Rival.all {
           <option value={rival.name}>"{rival.full_name} ({rival.level})"</option>
         }

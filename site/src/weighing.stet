@@ -7,17 +7,19 @@ import ./game
 import ./ledger { Haul }
 import ./replay { Side, Step }
 import ./report { AssayersReport }
+import ./shown_rival
 import ./wording
 
 pub view Weighing() {
   live yours = game.pay
-  live theirs = game.opponent.assay()
+  live theirs = shown_rival.opponent.assay()
 
   action copy_result() {
     skip if running
 
     link = "{window.location.origin}{window.location.pathname}?pan={game.number}"
-    boast = wording.boast(game.number, @yours, game.first_weighing?.pay(), @theirs, game.rival)
+    boast =
+      wording.boast(game.number, @yours, game.first_weighing?.pay(), @theirs, shown_rival.rival)
     if await Clipboard.write("{boast}\n{link}") {
       toasts.show("Copied, with a link to this pan.", kind: :success)
     } else {
@@ -27,12 +29,12 @@ pub view Weighing() {
 
   <section class="weighing" aria-label="The weighing">
     <h2 tabindex="-1" autofocus class.won={@yours.against(@theirs) == :won}>
-      {wording.verdict(@yours, @theirs, game.rival.nickname)}
+      {wording.verdict(@yours, @theirs, shown_rival.rival.nickname)}
     </h2>
-    <p>"{wording.habit(game.rival)} Pick any swirl to see the pan after it."</p>
+    <p>"{wording.habit(shown_rival.rival)} Pick any swirl to see the pan after it."</p>
     <div class="sides">
       <Swirls side={:player} title="Your swirls"/>
-      <Swirls side={:rival} title="{game.rival.nickname}'s swirls"/>
+      <Swirls side={:rival} title="{shown_rival.rival.nickname}'s swirls"/>
     </div>
     <div class="buttons">
       <Watch/>
@@ -64,7 +66,7 @@ view Watch() {
     }
   >
     <Icon name={if @is_watching { icons.square } else { icons.play }}/>
-    if @is_watching { "Stop watching" } else { "Watch {game.rival.nickname} pan" }
+    if @is_watching { "Stop watching" } else { "Watch {shown_rival.rival.nickname} pan" }
   </button>
 }
 

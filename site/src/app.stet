@@ -9,6 +9,7 @@ import ./hints { WordList }
 import ./ledger { Ledger }
 import ./lettering { Ink, Lettering }
 import ./logbook { Logbook }
+import ./moves
 import ./notebook
 import ./pan_canvas { PanCanvas }
 import ./replay
@@ -24,10 +25,10 @@ with Lettering = Ink {}
 with Speaker = WebAudio {}
 
 // No handler can make a sound, except by way of the function that heeds the switch.
-claim never uses Speaker except [game.play_sound]
+claim never uses Speaker except [sound.play_sound]
 
 // The browser may throw when it's asked for a sound, so a swirl is always saved first.
-claim before Speaker.play_swirl(_, _) { game.save returned _ }
+claim before Speaker.play_swirl(_, _) { moves.save returned _ }
 
 // Swirls are only erased once the player has agreed to it.
 claim before notebook.Notebook.erase(_, _, _, _) { dialog.confirm returned true }
@@ -80,10 +81,10 @@ view Header() {
     <Tool label="List the words" on.press={@open_sheet = :words}><Icon name={icons.list}/></Tool>
     <Tool label="Logbook" on.press={@open_sheet = :logbook}><Icon name={icons.book_open}/></Tool>
     <Tool
-      label={if game.is_muted { "Turn sound on" } else { "Turn sound off" }}
-      on.press={game.set_muted(not game.is_muted)}
+      label={if sound.is_muted { "Turn sound on" } else { "Turn sound off" }}
+      on.press={sound.set_muted(not sound.is_muted)}
     >
-      <Icon name={if game.is_muted { icons.volume_x } else { icons.volume_2 }}/>
+      <Icon name={if sound.is_muted { icons.volume_x } else { icons.volume_2 }}/>
     </Tool>
     <Tool label="How to pan" on.press={@open_sheet = :help}>
       <Icon name={icons.circle_question_mark}/>
@@ -109,8 +110,8 @@ view Desk() {
     }
     <footer>
       <StartOver/>
-      <button on.click={game.open_todays_pan()}><Icon name={icons.sun}/>"Today's pan"</button>
-      <button on.click={game.open_new_pan()}><Icon name={icons.shovel}/>"New pan"</button>
+      <button on.click={moves.open_todays_pan()}><Icon name={icons.sun}/>"Today's pan"</button>
+      <button on.click={moves.open_new_pan()}><Icon name={icons.shovel}/>"New pan"</button>
     </footer>
   </div>
 }

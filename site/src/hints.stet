@@ -1,6 +1,7 @@
 // Hints. Each gray word was dealt with a remedy, and the player can ask to see it.
 import widgets/dialog
 import widgets/toasts
+import ./field
 import ./game
 import ./pan { Pan }
 import ./word { Word }
@@ -17,8 +18,7 @@ pub action offer_hint(word: Word) {
 
   // The player may also have finished the pan while the hint was up.
   if game.pan.is_finished() { return }
-  game.set_typed(stone.remedy.text)
-  Window.focus("word")
+  field.fill(stone.remedy.text)
 }
 
 // A word that spares one pan's gold may wash away another's.

@@ -7,6 +7,7 @@ import ./deal { PanNumber }
 import ./game
 import ./notebook { Entry }
 import ./remove_row { Remove }
+import ./saves
 import ./shown_rival
 import ./wording
 
@@ -30,8 +31,9 @@ fn to_row(entry: Entry) -> Row {
 }
 
 pub view Logbook(on.close) {
-  live rows = game.log.reversed().map(to_row)
-  live wins = game.log.count(entry => entry.pay().against(entry.theirs) == :won)
+  live log = saves.latest.log
+  live rows = @log.reversed().map(to_row)
+  live wins = @log.count(entry => entry.pay().against(entry.theirs) == :won)
   live columns = [
     data_table.column("number", "Pan", width: 96),
     data_table.column("purity", "Purity", width: 92),

@@ -2,7 +2,8 @@
 import browser
 import widgets/dialog
 import ./deal { PanNumber }
-import ./game
+import ./moves
+import ./saves
 
 var asked_about: PanNumber? = none
 
@@ -23,11 +24,11 @@ action ask_to_remove(number: PanNumber) {
     decline: "Keep it",
     is_destructive: true,
   )
-  if is_agreed { game.remove_row(number) }
+  if is_agreed { moves.remove_row(number) }
 }
 
 task take_down_question_about_a_gone_row {
-  run while @asked_about is some(number) and not game.has_row(number)
+  run while @asked_about is some(number) and not saves.latest.has_row(number)
 
   ask_to_remove.stop()
 }

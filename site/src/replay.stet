@@ -1,4 +1,5 @@
 // Which pan the canvas shows. After the weighing, that can be either prospector's, at any swirl.
+import ./field
 import ./game
 import ./pan { Pan, swirls_allowed }
 import ./shown_rival
@@ -20,7 +21,7 @@ pub live shown_pan = match @step {
 
 pub live shown_draft = match shown_rival.pan?.swirls.get(@shown_pan.swirls.size) {
   some(next) if @is_aiming => next
-  else => game.draft
+  else => field.draft
 }
 
 pub live owner = if @step?.side == :rival {

@@ -1,11 +1,38 @@
-// The sounds of a swirl, which are made on the spot by Web Audio.
+// The sounds of a swirl: when they play, and how Web Audio makes them on the spot.
 import browser
 import random
+import tasks
+import ./assay { Pay }
+import ./game
+import ./pan { Pan }
+import ./saves
+import ./shown_rival
 
 const swirl_seconds = 1.6
 
+pub live is_muted = saves.latest.is_muted
+
 // A browser allows sound only after a click or a key press, so this is made for the first swirl.
 var audio: AudioContext? = none
+
+pub fn set_muted(is_off: Bool) { saves.change(notebook => notebook.is_muted = is_off) }
+
+// If the browser can't make the sound, the game goes on without it.
+pub action try_sound(swirled: Pan) {
+  restart if running
+
+  await tasks.isolated(() => play_sound(swirled, @is_muted)) catch _ { return }
+}
+
+fn play_sound(swirled: Pan, is_off: Bool) {
+  claim if is_off { Speaker.play_swirl never called }
+
+  if is_off { return }
+  has_lost_gold = swirled.gold() != swirled.after(swirled.swirls.size - 1).gold()
+  pay = Pay { assay: swirled.assay(), tips: game.tips.size }
+  has_won = swirled.is_finished() and pay.against(shown_rival.opponent.assay()) == :won
+  _ = await Speaker.play_swirl(has_lost_gold, has_won)
+}
 
 // Every sound goes through this port, so that a test can hear it. A browser may not answer until a
 // phone call has ended, and by then the swirl is long over.

@@ -2,7 +2,9 @@
 import browser
 import icons { Icon }
 import widgets/dialog
+import ./field
 import ./game
+import ./moves
 
 pub view StartOver() {
   <button disabled={game.pan.swirls.is_empty()} on.click={ask_to_erase(0)}>
@@ -38,8 +40,8 @@ action ask_to_erase(turn: Size) {
     is_destructive: true,
   )
   if not is_agreed { return }
-  game.erase(number, swirls, kept)
-  Window.focus("word")
+  moves.erase(number, swirls, kept)
+  field.focus()
 }
 
 fn fate_of_tips() -> Str {

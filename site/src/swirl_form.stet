@@ -1,8 +1,10 @@
 // The field that a swirl is typed in, with the gold above it and the forecast below.
 import browser
 import widgets/combobox
+import ./field
 import ./game
 import ./keyboard { Keyboard }
+import ./moves
 import ./pan { swirls_allowed }
 import ./taps { Key }
 import ./word { Word, letters_to_wash }
@@ -12,20 +14,19 @@ const suggestions_shown = 4
 const longest_entry = 24
 
 pub view SwirlForm() {
-  live suggestions = if game.draft.text.size < 3 {
+  live suggestions = if field.draft.text.size < 3 {
     []
   } else {
-    game.lexicon.completions(game.draft.text, suggestions_shown)
+    game.lexicon.completions(field.draft.text, suggestions_shown)
   }
 
-  live list = combobox.choices(@suggestions, on.pick: game.set_typed(value))
+  live list = combobox.choices(@suggestions, on.pick: field.set(value))
 
   // A phone's own keyboard would cover the pan, so a finger uses the page's instead.
   var is_touched = Window.matches_media("(pointer: coarse)")
 
   fn retype(text: Str) {
-    game.set_typed(text)
-    Window.focus("word")
+    field.fill(text)
     @list.start_over()
   }
 
@@ -50,7 +51,7 @@ pub view SwirlForm() {
     Window.place_caret("word", before)
   }
 
-  <form class="swirl-form" on.submit={game.swirl_draft()}>
+  <form class="swirl-form" on.submit={moves.swirl_draft()}>
     <ul class="nuggets" aria-label="Your gold">
       for nugget in game.pan.deal.gold key nugget.text { <Nugget nugget={nugget}/> }
     </ul>
@@ -71,7 +72,7 @@ pub view SwirlForm() {
         autocapitalize="none"
         spellcheck="false"
         autofocus
-        value={game.typed}
+        value={field.typed}
         on.input={retype(value)}
         on.click={if @is_touched { Window.scroll_into_view("keys") }}
         on.keydown={_ = @list.press(event)}
@@ -83,30 +84,30 @@ pub view SwirlForm() {
       <button class="primary">"Swirl"</button>
     </div>
     <Forecast/>
-    <Keyboard pan={game.pan} draft={game.draft} on.press={press(value)}/>
+    <Keyboard pan={game.pan} draft={field.draft} on.press={press(value)}/>
   </form>
 }
 
 // The field's text before its selection, in it and after it. A caret is an empty selection.
 fn cut_at_selection() -> (Text, Text, Text) {
-  field = document.element("input#word")
-  start = field.selection_start else panic("a text field has a selection")
-  end = field.selection_end else panic("a text field has a selection")
+  input = document.element("input#word")
+  start = input.selection_start else panic("a text field has a selection")
+  end = input.selection_end else panic("a text field has a selection")
   (
-    String.slice(game.typed, 0, start),
-    String.slice(game.typed, start, end),
-    String.slice(game.typed, end, game.typed.utf16_size()),
+    String.slice(field.typed, 0, start),
+    String.slice(field.typed, start, end),
+    String.slice(field.typed, end, field.typed.utf16_size()),
   )
 }
 
 view Nugget(nugget: Word) {
   live is_kept = game.pan.keeps(nugget)
-  live shared = game.draft.shared_with(nugget)
+  live shared = field.draft.shared_with(nugget)
 
-  <li class.lost={not @is_kept} class.doomed={@is_kept and game.draft.washes(nugget)}>
+  <li class.lost={not @is_kept} class.doomed={@is_kept and field.draft.washes(nugget)}>
     <b>
       for i, letter in nugget.text.bytes key i {
-        <span class.shared={@is_kept and game.draft.text.has(letter)}>"{Char(letter)}"</span>
+        <span class.shared={@is_kept and field.draft.text.has(letter)}>"{Char(letter)}"</span>
       }
     </b>
     <small>
@@ -116,15 +117,15 @@ view Nugget(nugget: Word) {
 }
 
 view Forecast() {
-  live washed = game.pan.washed_by(game.draft)
+  live washed = game.pan.washed_by(field.draft)
 
-  <p id="forecast" role="status" class.warning={game.was_refused or not @washed.gold.is_empty()}>
-    if game.draft.text.is_empty() {
+  <p id="forecast" role="status" class.warning={field.was_refused or not @washed.gold.is_empty()}>
+    if field.draft.text.is_empty() {
       <b>"Swirl {game.pan.swirls.size + 1} of {swirls_allowed}. "</b>
       "Your word washes away all that share {letters_to_wash} or more different letters with it, gold too."
-    } else if game.was_refused {
-      "“{game.draft.text}” isn't on the word list. No swirl was used."
-    } else if game.is_listed {
+    } else if field.was_refused {
+      "“{field.draft.text}” isn't on the word list. No swirl was used."
+    } else if field.is_listed {
       <strong>{wording.forecast(@washed)}</strong>
     } else {
       "Not a listed word yet. So far: {@washed.gravel} gray, {@washed.gold.size} gold."

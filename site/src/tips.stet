@@ -5,7 +5,9 @@ import widgets/dialog
 import widgets/toasts
 import ./assay { tips_allowed }
 import ./assayer { Advice }
+import ./field
 import ./game
+import ./moves
 import ./notebook { Attempt }
 import ./opponent { tip_for }
 import ./saves
@@ -17,7 +19,7 @@ pub view AskTheAssayer() {
     if not game.tips.is_empty() {
       <ul aria-label="Your tips">
         for i, tip in game.tips key i {
-          <li><button class="plain" on.click={put_in_field(tip)}>{tip}</button></li>
+          <li><button class="plain" on.click={field.fill(tip)}>{tip}</button></li>
         }
       </ul>
     }
@@ -39,7 +41,7 @@ action ask() {
   }
 
   match game.terms(tip.word.text) {
-    :free => put_in_field(tip.word.text)
+    :free => field.fill(tip.word.text)
     :for_sale => offer(tip)
     :sold_out => toasts.show("The assayer sells only {tips_allowed} tips a pan, and you have them.")
   }
@@ -57,19 +59,14 @@ action offer(tip: Advice) {
     is_destructive: true,
   )
   if not is_agreed { return }
-  game.buy(tip.word.text, offered_on)
+  moves.buy(tip.word.text, offered_on)
 
   // The word is only given once the notebook says that it's the player's, whichever tab bought it.
   if game.swirls == offered_on.swirls and game.terms(tip.word.text) == :free {
-    put_in_field(tip.word.text)
+    field.fill(tip.word.text)
   } else {
     toasts.show("This pan was played in another tab, so nothing was sold.")
   }
-}
-
-fn put_in_field(tip: Str) {
-  game.set_typed(tip)
-  Window.focus("word")
 }
 
 // An offer is for one pan as it stood, and might be a bad buy for any other.

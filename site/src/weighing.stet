@@ -7,6 +7,7 @@ import ./game
 import ./ledger { Haul }
 import ./replay { Side, Step }
 import ./report { AssayersReport }
+import ./saves
 import ./shown_rival
 import ./wording
 
@@ -43,7 +44,7 @@ pub view Weighing() {
     </div>
     if game.first_weighing is some(first) and first.pay() != @yours {
       <p class="practice">
-        if game.has_row(game.number) {
+        if saves.latest.has_row(game.number) {
           "The logbook keeps your first weighing of this pan, {dollars(first.pay().cents())}."
         } else {
           "You removed this pan from the logbook, and it won't be logged again."

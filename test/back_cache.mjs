@@ -23,6 +23,16 @@ await withTab(async (tab) => {
     if (!(await tab.run(() => window.wasKept))) console.error("note: Back loaded the page afresh");
   }
 
+  // The question can then be asked again, which it couldn't be if the page were still waiting.
+  async function expectQuestionToGo(button) {
+    for (let round = 0; round < 2; round++) {
+      await tab.click(button);
+      await tab.until(() => document.querySelector("[role=alertdialog]"));
+      await leaveAndComeBack(() => {});
+      await tab.until(() => !document.querySelector("[role=alertdialog]"));
+    }
+  }
+
   // An unfinished pan follows a choice that was made while it was away.
   await tab.openPan(8);
   await tab.swirl("introduces");
@@ -30,9 +40,7 @@ await withTab(async (tab) => {
   await isAgainst("ida");
 
   // The assayer's offer has gone.
-  await tab.click("Ask the assayer");
-  await tab.until(() => document.querySelector("dialog"));
-  await leaveAndComeBack(() => {});
+  await expectQuestionToGo("Ask the assayer");
   await tab.until(() => !document.querySelector("dialog"));
 
   // A logged pan opens against its row's rival.
@@ -43,18 +51,13 @@ await withTab(async (tab) => {
   await isAgainst("ida");
 
   // The question that "Start over" asked has gone, and the swirls haven't.
-  await tab.click("Start over");
-  await tab.until(() => document.querySelector("dialog"));
-  await leaveAndComeBack(() => {});
+  await expectQuestionToGo("Start over");
   await tab.until(() => !document.querySelector("dialog"));
   await tab.until(() => document.querySelectorAll(".side.player b").length === 5);
 
   // So has the one that "Remove" asked, and the row hasn't.
   await tab.click("Logbook");
   await tab.until(() => document.querySelector("tbody button"));
-  await tab.click("Remove pan 8");
-  await tab.until(() => document.querySelector("[role=alertdialog]"));
-  await leaveAndComeBack(() => {});
-  await tab.until(() => !document.querySelector("[role=alertdialog]"));
+  await expectQuestionToGo("Remove pan 8");
   await tab.until(() => JSON.parse(localStorage["panning-for-words"]).log.length === 1);
 });

@@ -1,8 +1,7 @@
 // The button that removes a row from the logbook, and the question that it asks first.
-import browser
-import widgets/dialog
 import ./deal { PanNumber }
 import ./moves
+import ./question
 import ./saves
 
 var asked_about: PanNumber? = none
@@ -17,24 +16,17 @@ action ask_to_remove(number: PanNumber) {
   skip if running
 
   @asked_about = number
-  is_agreed = await dialog.confirm(
+  await question.ask(
     "Remove pan {number} from the logbook?",
     detail: "The pan keeps its swirls and tips, but won't be logged again. This can't be undone.",
     accept: "Remove it",
     decline: "Keep it",
-    is_destructive: true,
+    if_agreed: () => moves.remove_row(number),
   )
-  if is_agreed { moves.remove_row(number) }
 }
 
 task take_down_question_about_a_gone_row {
   run while @asked_about is some(number) and not saves.latest.has_row(number)
 
   ask_to_remove.stop()
-}
-
-// The browser may keep a page that's been left, and show it again just as it was.
-task take_down_question_on_leaving {
-  window.on_pagehide(_ => ask_to_remove.stop())
-  await until false
 }

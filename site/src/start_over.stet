@@ -1,10 +1,9 @@
 // "Start over" and "Retry from here", and the question that they ask first.
-import browser
 import icons { Icon }
-import widgets/dialog
 import ./field
 import ./game
 import ./moves
+import ./question
 
 pub view StartOver() {
   <button disabled={game.pan.swirls.is_empty()} on.click={ask_to_erase(0)}>
@@ -26,22 +25,22 @@ action ask_to_erase(turn: Size) {
 
   // These come from the pan, since what's saved may have words that the rules leave out.
   kept = game.pan.after(turn).swirls.map(swirl => swirl.text)
-  (question, erased) = if turn == 0 {
+  (title, erased) = if turn == 0 {
     ("Start this pan over?", "Your swirls on pan {number}")
   } else {
     ("Retry from swirl {turn + 1}?", "Your swirls on pan {number}, from that one on,")
   }
 
-  is_agreed = await dialog.confirm(
-    question,
+  await question.ask(
+    title,
     detail: "{erased} will be erased. {fate_of_tips()}This can't be undone.",
     accept: "Erase swirls",
     decline: "Keep them",
-    is_destructive: true,
+    if_agreed: () => {
+      moves.erase(number, swirls, kept)
+      field.focus()
+    },
   )
-  if not is_agreed { return }
-  moves.erase(number, swirls, kept)
-  field.focus()
 }
 
 fn fate_of_tips() -> Str {
@@ -58,10 +57,4 @@ task take_down_old_question {
   restart on game.number, game.swirls
 
   ask_to_erase.stop()
-}
-
-// The browser may keep a page that's been left, and show it again just as it was.
-task take_down_question_on_leaving {
-  window.on_pagehide(_ => ask_to_erase.stop())
-  await until false
 }

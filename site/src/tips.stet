@@ -1,7 +1,5 @@
 // "Ask the assayer", the offer that he makes, and the tips that have been bought.
-import browser
 import icons { Icon }
-import widgets/dialog
 import widgets/toasts
 import ./assay { tips_allowed }
 import ./assayer { Advice }
@@ -10,6 +8,7 @@ import ./game
 import ./moves
 import ./notebook { Attempt }
 import ./opponent { tip_for }
+import ./question
 import ./saves
 import ./wording { gray_words, tip_price }
 
@@ -51,14 +50,16 @@ action offer(tip: Advice) {
   skip if running
 
   offered_on = Attempt { number: game.number, swirls: game.swirls, tips: game.tips }
-  is_agreed = await dialog.confirm(
+  await question.ask(
     "The assayer has a word that washes {gray_words(tip.gravel)}.",
     detail: "It spares your gold. His fee comes out of this pan's pay, whether you swirl it or not.",
     accept: "Buy for {tip_price}",
     decline: "No thanks",
-    is_destructive: true,
+    if_agreed: () => sell(tip, offered_on),
   )
-  if not is_agreed { return }
+}
+
+fn sell(tip: Advice, offered_on: Attempt) {
   moves.buy(tip.word.text, offered_on)
 
   // The word is only given once the notebook says that it's the player's, whichever tab bought it.
@@ -74,10 +75,4 @@ task take_down_old_offer {
   restart on game.number, game.swirls, game.tips
 
   offer.stop()
-}
-
-// The browser may keep a page that's been left, and show it again just as it was.
-task take_down_offer_on_leaving {
-  window.on_pagehide(_ => offer.stop())
-  await until false
 }

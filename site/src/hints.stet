@@ -1,9 +1,9 @@
 // Hints. Each gray word was dealt with a remedy, and the player can ask to see it.
-import widgets/dialog
 import widgets/toasts
 import ./field
 import ./game
 import ./pan { Pan }
+import ./wide_dialog { WideDialog }
 import ./word { Word }
 
 pub action offer_hint(word: Word) {
@@ -32,11 +32,7 @@ task take_down_old_hints {
 pub view WordList(pan: Pan, on.close) {
   live gold = pan.gold().map(word => word.text)
 
-  <dialog.Dialog class="wide" aria-label="Words in the pan" on.close={on.close()}>
-    <header>
-      <h2>"Words in the pan"</h2>
-      <button on.click={on.close()}>"Close"</button>
-    </header>
+  <WideDialog title="Words in the pan" on.close={on.close()}>
     <p>
       "Gold: "
       <b>
@@ -59,5 +55,5 @@ pub view WordList(pan: Pan, on.close) {
         </li>
       }
     </ul>
-  </dialog.Dialog>
+  </WideDialog>
 }

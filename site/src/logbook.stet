@@ -1,7 +1,6 @@
 // The pans that the player has weighed, newest first.
 import fields
 import extra/data_table
-import widgets/dialog
 import ./assay { dollars, percent }
 import ./deal { PanNumber }
 import ./game
@@ -9,6 +8,7 @@ import ./notebook { Entry }
 import ./remove_row { Remove }
 import ./saves
 import ./shown_rival
+import ./wide_dialog { WideDialog }
 import ./wording
 
 data Row { number: PanNumber, purity: Int, cents: Int, tips: Int, result: Text }
@@ -48,11 +48,7 @@ pub view Logbook(on.close) {
     on.close()
   }
 
-  <dialog.Dialog class="wide" aria-label="Logbook" on.close={on.close()}>
-    <header>
-      <h2>"Logbook"</h2>
-      <button on.click={on.close()}>"Close"</button>
-    </header>
+  <WideDialog title="Logbook" on.close={on.close()}>
     <dl class="stats">
       <div><dt>"Earned"</dt><dd>{dollars(@rows.sum(row => row.cents))}</dd></div>
       <div><dt>"Won"</dt><dd>"{@wins} of {@rows.size}"</dd></div>
@@ -73,5 +69,5 @@ pub view Logbook(on.close) {
         }
       }
     </data_table.Table>
-  </dialog.Dialog>
+  </WideDialog>
 }

@@ -2,12 +2,12 @@
 import fields
 import icons { Icon }
 import extra/data_table
-import widgets/dialog
 import ./assayer { Finding, report_on }
 import ./game
 import ./ledger { Haul }
 import ./pan { Washed }
 import ./start_over { Retry }
+import ./wide_dialog { WideDialog }
 
 pub view AssayersReport() {
   var is_open = false
@@ -36,11 +36,7 @@ view Report(on.close) {
   ]
   live table = data_table.table(@rows, row => "{row.turn}", @columns)
 
-  <dialog.Dialog class="wide" aria-label="Assayer's report" on.close={on.close()}>
-    <header>
-      <h2>"Assayer's report"</h2>
-      <button on.click={on.close()}>"Close"</button>
-    </header>
+  <WideDialog title="Assayer's report" on.close={on.close()}>
     <p>"Beside each swirl is the word that would have washed the most just then, and no gold."</p>
     <data_table.Table class="swirls" table={@table} label="Your swirls and the best words">
       view cell(row, field) {
@@ -52,7 +48,7 @@ view Report(on.close) {
         }
       }
     </data_table.Table>
-  </dialog.Dialog>
+  </WideDialog>
 }
 
 view Swirl(text: Str, washed: Washed) {

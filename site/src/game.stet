@@ -15,6 +15,6 @@ pub live swirls = saves.latest.swirls(@number)
 pub live pan = Pan.replayed(@deal, @swirls, @lexicon)
 pub live tips = saves.latest.tips(@number)
 pub live pay = Pay { assay: @pan.assay(), tips: @tips.size }
-pub live first_weighing = saves.latest.entry_for(@number)
+pub live first_weighing = saves.latest.first_weighing(@number)
 
 pub fn terms(tip: Text) -> Terms { saves.latest.terms(@number, tip) }

@@ -4,36 +4,37 @@ import extra/data_table
 import ./assay { dollars, percent }
 import ./deal { PanNumber }
 import ./game
-import ./notebook { Entry }
+import ./notebook { FirstWeighing }
 import ./remove_row { Remove }
 import ./saves
 import ./shown_rival
 import ./wide_dialog { WideDialog }
 import ./wording
 
+// A first weighing, in the figures that the table sorts by.
 data Row { number: PanNumber, purity: Int, cents: Int, tips: Int, result: Text }
 Row is fields.Fields
 
-fn to_row(entry: Entry) -> Row {
-  outcome = match entry.pay().against(entry.theirs) {
+fn to_row(first: FirstWeighing) -> Row {
+  outcome = match first.pay().against(first.theirs) {
     :won => "Beat"
     :tied => "Tied with"
     :lost => "Lost to"
   }
 
   Row {
-    number: entry.number,
-    purity: entry.yours.purity(),
-    cents: entry.pay().cents(),
-    tips: entry.tips,
-    result: "{outcome} {entry.rival.nickname}",
+    number: first.number,
+    purity: first.yours.purity(),
+    cents: first.pay().cents(),
+    tips: first.tips,
+    result: "{outcome} {first.rival.nickname}",
   }
 }
 
 pub view Logbook(on.close) {
   live log = saves.latest.log
   live rows = @log.reversed().map(to_row)
-  live wins = @log.count(entry => entry.pay().against(entry.theirs) == :won)
+  live wins = @log.count(first => first.pay().against(first.theirs) == :won)
   live columns = [
     data_table.column("number", "Pan", width: 96),
     data_table.column("purity", "Purity", width: 92),

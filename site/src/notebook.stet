@@ -11,25 +11,59 @@ import ./rival { Rival }
 pub type Tips = List<Text> where it.size <= tips_allowed
 
 pub data Attempt { number: PanNumber, swirls: List<Text>, tips: Tips = [] }
-pub data Entry { number: PanNumber, yours: Assay, rival: Rival, theirs: Assay, tips: TipCount = 0 }
+
+// How a pan came out the first time that it was weighed. A pan has one for good from then on, and
+// the logbook shows it as a row until that's removed.
+pub data FirstWeighing {
+  number: PanNumber,
+  yours: Assay,
+  rival: Rival,
+  theirs: Assay,
+  tips: TipCount = 0,
+}
 
 pub data Notebook {
   rival: Rival = :pete,
   attempts: List<Attempt> = [],
-  log: List<Entry> = [],
-  // Rows that have left the logbook. They're remembered, so that their pans aren't logged again.
-  removed: List<Entry> = [],
+  // The first weighings that the logbook shows, oldest first.
+  log: List<FirstWeighing> = [],
+  // Those whose rows have been removed. They still count in every other rule.
+  removed: List<FirstWeighing> = [],
   is_muted: Bool = false,
 }
 
 Attempt is Json
-Entry is Json
+FirstWeighing is Json
 pub Notebook is Json
 
-pub fn Entry.pay(self) -> Pay {
+pub fn FirstWeighing.pay(self) -> Pay {
   claim result.cents() == max(@yours.cents() - 20_00 * @tips, 0)
 
   Pay { assay: @yours, tips: @tips }
+}
+
+// Whether a weighed pan's result is practice, and not what its first weighing told.
+pub fn is_practice(pay: Pay, first: FirstWeighing?) -> Bool {
+  first is some(weighing) and weighing.pay() != pay
+}
+
+pub fn Notebook.first_weighing(self, number: PanNumber) -> FirstWeighing? {
+  claim (result is none) == not (@log + @removed).any(first => first.number == number)
+  claim if result is some(first) { first.number == number and (@log + @removed).has(first) }
+
+  @log.first_where(first => first.number == number)
+    else @removed.first_where(first => first.number == number)
+}
+
+pub fn Notebook.has_first_weighing(self, number: PanNumber) -> Bool {
+  claim result == (@first_weighing(number) is not none)
+
+  @logbook_shows(number) or @removed.any(first => first.number == number)
+}
+
+// This is only about the row, so it's false of a pan whose row has been removed.
+pub fn Notebook.logbook_shows(self, number: PanNumber) -> Bool {
+  @log.any(first => first.number == number)
 }
 
 pub fn Notebook.swirls(self, number: PanNumber) -> List<Text> {
@@ -53,8 +87,8 @@ pub fn Notebook.save(edit self, number: PanNumber, yours: Pan, opponent: Opponen
   claim @rival == old @rival and @is_muted == old @is_muted and @removed == old @removed
 
   // The log names the rival who was played, with the score that they made, and every tip so far.
-  spec is_first_weighing = yours.swirls.size == 5 and not (old self).was_logged(number)
-  spec first_entry = Entry {
+  spec is_first_weighing = yours.swirls.size == 5 and not (old self).has_first_weighing(number)
+  spec first = FirstWeighing {
     number,
     yours: yours.assay(),
     rival: opponent.rival,
@@ -62,13 +96,13 @@ pub fn Notebook.save(edit self, number: PanNumber, yours: Pan, opponent: Opponen
     tips: (old self).tips(number).size,
   }
 
-  claim if is_first_weighing { @log == old @log + [first_entry] } else { @log == old @log }
+  claim if is_first_weighing { @log == old @log + [first] } else { @log == old @log }
 
   tips = @tips(number)
   @put(Attempt { number, swirls: yours.swirls.map(swirl => swirl.text), tips })
   if yours.is_finished() {
     (rival, theirs) = (opponent.rival, opponent.assay())
-    @record(Entry { number, yours: yours.assay(), rival, theirs, tips: tips.size })
+    @record(FirstWeighing { number, yours: yours.assay(), rival, theirs, tips: tips.size })
   }
 }
 
@@ -87,25 +121,25 @@ pub fn Notebook.erase(edit self, number: PanNumber, agreed: [Text], kept: [Text]
 
   // Fees can't be shed before the first weighing. After it, erasing begins practice.
   claim if (old self).swirls(number) == agreed {
-    @tips(number) == if @was_logged(number) { [] } else { (old self).tips(number) }
+    @tips(number) == if @has_first_weighing(number) { [] } else { (old self).tips(number) }
   }
 
   claim every other: PanNumber { other == number or @tips(other) == (old self).tips(other) }
   claim identical(self, Notebook { ..old self, attempts: @attempts })
 
   if @swirls(number) != agreed { return }
-  tips: Tips = if @was_logged(number) { [] } else { @tips(number) }
+  tips: Tips = if @has_first_weighing(number) { [] } else { @tips(number) }
   @put(Attempt { number, swirls: kept, tips })
 }
 
 pub type Terms = free | for_sale | sold_out
 
-// A logged pan can only be unfinished in practice, where every tip is free.
+// A pan with a first weighing can only be unfinished in practice, where every tip is free.
 pub fn Notebook.terms(self, number: PanNumber, tip: Text) -> Terms {
-  claim (result == :free) == (@was_logged(number) or @tips(number).has(tip))
+  claim (result == :free) == (@has_first_weighing(number) or @tips(number).has(tip))
   claim (result == :sold_out) == (result != :free and @tips(number).size == 3)
 
-  if @was_logged(number) or @tips(number).has(tip) { return :free }
+  if @has_first_weighing(number) or @tips(number).has(tip) { return :free }
   if @tips(number).size < tips_allowed { :for_sale } else { :sold_out }
 }
 
@@ -122,7 +156,7 @@ pub fn Notebook.buy(edit self, tip: Text, offered_on: Attempt) {
   }
 
   // Nobody pays twice for one word, or at all in practice.
-  claim if (old self).tips(number).has(tip) or (old self).was_logged(number) {
+  claim if (old self).tips(number).has(tip) or (old self).has_first_weighing(number) {
     identical(self, old self)
   }
 
@@ -140,44 +174,30 @@ fn Notebook.put(edit self, take attempt: Attempt) {
   if not attempt.swirls.is_empty() or not attempt.tips.is_empty() { @attempts.push(attempt) }
 }
 
-// Only a pan's first weighing is logged, since after that the player has seen the rival's words.
-fn Notebook.record(edit self, entry: Entry) {
-  claim if (old self).was_logged(entry.number) {
+// Only a pan's first weighing is kept, since after that the player has seen the rival's words.
+fn Notebook.record(edit self, weighing: FirstWeighing) {
+  claim if (old self).has_first_weighing(weighing.number) {
     @log == old @log
   } else {
-    @log == old @log + [entry]
+    @log == old @log + [weighing]
   }
 
-  if @entry_for(entry.number) is none { @log.push(entry) }
+  if not @has_first_weighing(weighing.number) { @log.push(weighing) }
 }
 
 pub fn Notebook.remove_row(edit self, number: PanNumber) {
-  claim @log == (old @log).filter(entry => entry.number != number)
+  claim @log == (old @log).filter(first => first.number != number)
   claim identical(self, Notebook { ..old self, log: @log, removed: @removed })
 
   // Nobody gets a second first weighing this way, or has to pay for tips in practice.
-  claim every any_pan: PanNumber { @was_logged(any_pan) == (old self).was_logged(any_pan) }
-  claim every any_pan: PanNumber { @entry_for(any_pan) == (old self).entry_for(any_pan) }
+  claim every any_pan: PanNumber {
+    @has_first_weighing(any_pan) == (old self).has_first_weighing(any_pan)
+  }
 
-  @removed = @log.filter(entry => entry.number == number) + @removed
-  @log.retain(entry => entry.number != number)
-}
+  claim every any_pan: PanNumber {
+    @first_weighing(any_pan) == (old self).first_weighing(any_pan)
+  }
 
-pub fn Notebook.has_row(self, number: PanNumber) -> Bool {
-  @log.any(entry => entry.number == number)
-}
-
-pub fn Notebook.was_logged(self, number: PanNumber) -> Bool {
-  claim result == (@entry_for(number) is not none)
-
-  @has_row(number) or @removed.any(entry => entry.number == number)
-}
-
-// A pan's first weighing, whether or not its row has been removed.
-pub fn Notebook.entry_for(self, number: PanNumber) -> Entry? {
-  claim (result is none) == not (@log + @removed).any(entry => entry.number == number)
-  claim if result is some(entry) { entry.number == number and (@log + @removed).has(entry) }
-
-  @log.first_where(entry => entry.number == number)
-    else @removed.first_where(entry => entry.number == number)
+  @removed = @log.filter(first => first.number == number) + @removed
+  @log.retain(first => first.number != number)
 }

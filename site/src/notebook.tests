@@ -22,18 +22,18 @@ test "each pan keeps its own tips, up to three, whether or not it has swirls" {
   expect json.try_decode<Notebook>(json.encode(notebook)) == notebook
 }
 
-fn entry_of(number: PanNumber) -> Entry {
+fn weighing_of(number: PanNumber) -> FirstWeighing {
   yours = Assay { nuggets: 3, gravel: number }
-  Entry { number, yours, rival: :sal, theirs: Assay { nuggets: 3, gravel: 60 } }
+  FirstWeighing { number, yours, rival: :sal, theirs: Assay { nuggets: 3, gravel: 60 } }
 }
 
 test "a removed row leaves the others in order, and its pan is never logged again" {
-  var notebook = Notebook { log: [entry_of(10), entry_of(9), entry_of(8)] }
+  var notebook = Notebook { log: [weighing_of(10), weighing_of(9), weighing_of(8)] }
   for number in [9, 9, 7] { notebook.remove_row(number) }
-  notebook.record(Entry { ..entry_of(9), rival: :ida })
-  notebook.record(entry_of(7))
-  expect notebook.log == [entry_of(10), entry_of(8), entry_of(7)]
-  expect notebook.entry_for(9) == entry_of(9) and notebook.terms(9, "tip") == :free
+  notebook.record(FirstWeighing { ..weighing_of(9), rival: :ida })
+  notebook.record(weighing_of(7))
+  expect notebook.log == [weighing_of(10), weighing_of(8), weighing_of(7)]
+  expect notebook.first_weighing(9) == weighing_of(9) and notebook.terms(9, "tip") == :free
   expect json.try_decode<Notebook>(json.encode(notebook)) == notebook
 }
 
@@ -41,5 +41,5 @@ test "a notebook from before rows could be removed opens with all of them" {
   rest = `"rival":"sal","theirs":{"nuggets":3,"gravel":60},"tips":0}`
   rows = [9, 8].map(n => "\{\"number\":{n},\"yours\":\{\"nuggets\":3,\"gravel\":{n}},{rest}")
   saved = `{"rival":"pete","attempts":[],"log":[` + rows.join(",") + `],"is_muted":false}`
-  expect json.try_decode<Notebook>(saved) == Notebook { log: [entry_of(9), entry_of(8)] }
+  expect json.try_decode<Notebook>(saved) == Notebook { log: [weighing_of(9), weighing_of(8)] }
 }

@@ -26,7 +26,7 @@ action ask_to_remove(number: PanNumber) {
 }
 
 task take_down_question_about_a_gone_row {
-  run while @asked_about is some(number) and not saves.latest.has_row(number)
+  run while @asked_about is some(number) and not saves.latest.logbook_shows(number)
 
   ask_to_remove.stop()
 }

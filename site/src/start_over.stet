@@ -4,6 +4,7 @@ import ./field
 import ./game
 import ./moves
 import ./question
+import ./saves
 
 pub view StartOver() {
   <button disabled={game.pan.swirls.is_empty()} on.click={ask_to_erase(0)}>
@@ -45,10 +46,10 @@ action ask_to_erase(turn: Size) {
 
 fn fate_of_tips() -> Str {
   if game.tips.is_empty() { return "" }
-  if game.first_weighing is none {
-    "Your tips and their fees will stay. "
-  } else {
+  if saves.latest.has_first_weighing(game.number) {
     "So will your tips and their fees. "
+  } else {
+    "Your tips and their fees will stay. "
   }
 }
 

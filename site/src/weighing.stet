@@ -5,6 +5,7 @@ import widgets/toasts
 import ./assay { dollars }
 import ./game
 import ./ledger { Haul }
+import ./notebook { is_practice }
 import ./replay { Side, Step }
 import ./report { AssayersReport }
 import ./saves
@@ -19,8 +20,7 @@ pub view Weighing() {
     skip if running
 
     link = "{window.location.origin}{window.location.pathname}?pan={game.number}"
-    boast =
-      wording.boast(game.number, @yours, game.first_weighing?.pay(), @theirs, shown_rival.rival)
+    boast = wording.boast(game.number, @yours, game.first_weighing, @theirs, shown_rival.rival)
     if await Clipboard.write("{boast}\n{link}") {
       toasts.show("Copied, with a link to this pan.", kind: :success)
     } else {
@@ -42,9 +42,9 @@ pub view Weighing() {
       <button on.click={copy_result()}><Icon name={icons.share_2}/>"Copy result"</button>
       <AssayersReport/>
     </div>
-    if game.first_weighing is some(first) and first.pay() != @yours {
+    if game.first_weighing is some(first) and is_practice(@yours, first) {
       <p class="practice">
-        if saves.latest.has_row(game.number) {
+        if saves.latest.logbook_shows(game.number) {
           "The logbook keeps your first weighing of this pan, {dollars(first.pay().cents())}."
         } else {
           "You removed this pan from the logbook, and it won't be logged again."

@@ -1,6 +1,7 @@
 // The sentences in which the page tells the player what a swirl does, and how they did.
 import ./assay { Assay, Pay, dollars, percent, tip_cents }
 import ./deal { gold_count }
+import ./notebook { FirstWeighing, is_practice }
 import ./pan { Washed }
 import ./rival { Rival }
 
@@ -49,7 +50,7 @@ pub table habit(rival: Rival) -> Str {
 }
 
 // A result to paste to a friend. It gives none of the words away.
-pub fn boast(number: Int, yours: Pay, first: Pay?, theirs: Assay, rival: Rival) -> Text {
+pub fn boast(number: Int, yours: Pay, first: FirstWeighing?, theirs: Assay, rival: Rival) -> Text {
   """
     Panning for Words, No. {number}
     {score_line(yours, first)}
@@ -57,18 +58,18 @@ pub fn boast(number: Int, yours: Pay, first: Pay?, theirs: Assay, rival: Rival) 
     """
 }
 
-fn score_line(yours: Pay, first: Pay?) -> Text {
+fn score_line(yours: Pay, first: FirstWeighing?) -> Text {
   // A friend who sees no mark is reading the pan's first weighing.
-  claim if first is some(logged) and not result.ends_with(" (practice)") {
-    yours.assay.nuggets == logged.assay.nuggets
-      and yours.assay.gravel == logged.assay.gravel
-      and yours.tips == logged.tips
+  claim if first is some(weighing) and not result.ends_with(" (practice)") {
+    yours.assay.nuggets == weighing.yours.nuggets
+      and yours.assay.gravel == weighing.yours.gravel
+      and yours.tips == weighing.tips
   }
 
   // Nor is a first try ever passed off as practice.
-  claim if first is none or first == yours { not result.ends_with(" (practice)") }
+  claim if first is none or first?.pay() == yours { not result.ends_with(" (practice)") }
 
   nuggets = "🟡".repeat(yours.assay.nuggets) + "⚫".repeat(gold_count - yours.assay.nuggets)
   line = "{nuggets} {percent(yours.assay.purity())} pure, {takings(yours.cents(), yours.tips)}"
-  if first is some(logged) and logged != yours { "{line} (practice)" } else { line }
+  if is_practice(yours, first) { "{line} (practice)" } else { line }
 }

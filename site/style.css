@@ -6,8 +6,10 @@
   --font-heading: "Iowan Old Style", "Palatino Linotype", Georgia, "Liberation Serif", serif;
   --font-words: ui-monospace, Menlo, Consolas, "DejaVu Sans Mono", monospace;
   --gold: #ffd23f;
+  --gold-sheen: linear-gradient(160deg, #fff4b8, var(--gold) 45%, #eeaa22);
   --paper: #f5ead2;
   --paper-edge: #d8c59c;
+  --sand: #e9d9b4;
   --ink: #33261a;
   --faded-ink: #6c5a42;
   --rust: #a82c12;
@@ -55,7 +57,7 @@ h1 { color: var(--gold); font-size: 1.75rem; text-shadow: 0 2px 6px rgb(0 0 0 / 
 }
 
 :is(.desk, dialog > header, [role="alertdialog"]) button:not(.primary, .plain, .danger) {
-  background: #e9d9b4;
+  background: var(--sand);
   color: var(--ink);
 }
 
@@ -101,7 +103,7 @@ h1 { color: var(--gold); font-size: 1.75rem; text-shadow: 0 2px 6px rgb(0 0 0 / 
   height: 1.6rem;
   padding: 0 0.55rem;
   border-radius: 1rem;
-  background: #e9d9b4;
+  background: var(--sand);
   color: var(--ink);
   font: 0.85rem var(--font-words);
   cursor: pointer;

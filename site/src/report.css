@@ -6,6 +6,6 @@ i { color: var(--faded-ink) }
 strong {
   padding: 0.1rem 0.7rem;
   border-radius: 1rem;
-  background: linear-gradient(160deg, #fff4b8, var(--gold) 45%, #eeaa22);
+  background: var(--gold-sheen);
   color: #4a2a00;
 }

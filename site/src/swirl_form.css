@@ -9,7 +9,7 @@
   margin: 0;
   padding: 0.35rem 0.2rem 0.2rem;
   border-radius: 1rem 0.7rem 1.1rem 0.6rem;
-  background: linear-gradient(160deg, #fff4b8, var(--gold) 45%, #eeaa22);
+  background: var(--gold-sheen);
   box-shadow: 0 2px 0 #9a640a;
   color: #4a2a00;
   line-height: 1.25;

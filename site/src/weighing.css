@@ -11,7 +11,7 @@ h2 {
   text-align: center;
 }
 
-h2.won { background: linear-gradient(160deg, #fff4b8, var(--gold) 45%, #eeaa22); color: #4a2a00 }
+h2.won { background: var(--gold-sheen); color: #4a2a00 }
 
 p { margin: 0; color: var(--faded-ink); font-size: 0.85rem }
 

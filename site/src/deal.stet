@@ -36,7 +36,6 @@ pub type Deal { pub readonly gold: List<Word>, pub readonly gravel: List<Gravel>
   claim every stone in @gravel { not is_crude(stone.remedy.text) }
 
 pub fn Deal.numbered(number: PanNumber, lexicon: Lexicon) -> Deal {
-  claim every stone in result.gravel { lexicon.words.has(stone.remedy) }
   claim every stone in result.gravel { lexicon.original.has(stone.remedy) }
 
   var rng = random.new(number)

@@ -13,7 +13,6 @@ pub type Opponent { pub readonly rival: Rival, pan: Pan }
 
 pub fn Opponent.new(rival: Rival, deal: Deal, lexicon: Lexicon) -> Opponent {
   claim result.rival == rival and result.pan.deal == deal
-  claim every swirl in result.pan.swirls { lexicon.words.any(word => word.text == swirl.text) }
   claim every swirl in result.pan.swirls { lexicon.original.any(word => word.text == swirl.text) }
   claim every nugget in deal.gold { result.pan.keeps(nugget) }
 

@@ -15,7 +15,6 @@ pub table Rival | full_name: Str   | nickname: Str | level: Str | longest_word: 
 // Nobody plans ahead, which leaves a player room to do better.
 pub fn Rival.play(self, deal: Deal, lexicon: Lexicon) -> Pan {
   claim result.deal == deal and result.swirls.size == 5
-  claim every swirl in result.swirls { lexicon.words.any(word => word.text == swirl.text) }
   claim every swirl in result.swirls { lexicon.original.any(word => word.text == swirl.text) }
   claim every nugget in deal.gold { result.keeps(nugget) }
   claim every swirl in result.swirls { swirl.text.size <= @longest_word }

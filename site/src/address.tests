@@ -1,6 +1,6 @@
 import clock { FakeClock }
 import random
-import test_tabs { BrowserTab, open_blank_tab, wait }
+import test_tabs { BrowserTab, wait }
 import ./playing { Device, buy_tip, five_noons, open_pan, swirl, swirled, tips_shown }
 
 with test_tabs

@@ -1,5 +1,5 @@
 import random
-import test_tabs { css, open_blank_tab, role }
+import test_tabs { css, role }
 import ./deal { Deal }
 import ./helpers { would_wash }
 import ./lexicon { Lexicon }

@@ -1,4 +1,4 @@
-import test_tabs { BrowserTab, css, open_blank_tab, wait }
+import test_tabs { BrowserTab, css, wait }
 import ./playing { first_game, open_pan, saved_game, still_desktop }
 
 with test_tabs

@@ -1,5 +1,5 @@
 // What can be seen on a small screen, or in a window that's been zoomed in.
-import test_tabs { BoundingBox, BrowserTab, css, open_blank_tab }
+import test_tabs { BoundingBox, BrowserTab, css }
 import ./playing { five_noons, open_pan, saved_game, touch_screen }
 
 with test_tabs

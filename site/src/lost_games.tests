@@ -1,4 +1,4 @@
-import test_tabs { BrowserTab, css, open_blank_tab, wait }
+import test_tabs { BrowserTab, css, wait }
 import ./playing { open_pan, pan_label, saved_game, start_over, storage_key, store, stored, swirl }
 
 with test_tabs

@@ -1,4 +1,4 @@
-import test_tabs { BoundingBox, BrowserTab, css, open_blank_tab, wait }
+import test_tabs { BoundingBox, BrowserTab, css, wait }
 import ./deal { Deal }
 import ./helpers { would_wash }
 import ./lexicon { Lexicon }

@@ -1,5 +1,5 @@
 import random
-import test_tabs { BrowserTab, css, open_blank_tab, wait }
+import test_tabs { BrowserTab, css, wait }
 import ./assay { dollars }
 import ./playing {
   buy_tip, first_game, five_noons, open_pan, pay_shown, row_cells, saved_logbook, saved_weighing,

@@ -1,249 +1,247 @@
 # Panning for Words
 
-A word game on a canvas. A prospector's pan holds 197 gray words and three golden ones. You get five
-swirls. Each is a word that you type, and it washes away every word that shares three or more
-different letters with it, gold included. Then your pan is weighed against a rival's.
+This is a word game that runs in a browser. A prospector's pan holds 197 gray words and three golden
+ones. You swirl it with five words of your own, to wash out the gravel and keep the gold. Then your
+pan is weighed against a rival's. There's a new pan each day, and friends can play the same one.
+SPEC.md is the brief, and the rules below fill it in.
 
-It's written in Stet, whose pages are experimental. It has only been tried in Chromium.
+## Run it
+
+The game is written in Stet, whose pages are experimental. It has only been tried in Chromium.
 
     stet run --watch    # serves it at http://127.0.0.1:8080, and needs Node 22.15 or later
-    stet test --scripts # the page tests need Chromium
+    stet prove          # proves the claims
+    stet test --scripts # runs the tests, which need Chromium and take about ten minutes
     stet release        # writes the site to site/dist
 
-## Playing
+## Play a pan
 
-- **Type a word, and look before you swirl.** Gravel that would go turns blue, and gold that would
-  go turns red. Nothing stops you from swirling it anyway.
-- **The keys are a chart.** A fuller key is in more of the gravel, a dot is a nugget that has its
-  letter, and a red key would cost you a nugget. Taps count in the order that the keys were touched,
-  even if they overlap, so a key that's held keeps later ones waiting. A finger that moves more than
-  15 pixels is swiping, and types nothing. "Swirl" isn't one of the keys, so a tap on it that
-  overlaps another does nothing.
-- **Click a gray word** for a swirl that removes it and spares the gold. "List the words" gives the
-  same hints without a pointer.
-- **Ask the assayer** when you're stuck. He sells the best word for your pan at $20, up to three
-  times. After the weighing, his report sets the best word beside each of yours, and you can retry
-  from any of them.
-- **Pick a rival.** Pete knows words of up to five letters, Sal up to seven, and Ida of any length.
-  You see their score from the start, and can watch their swirls once you've made yours.
-- **There's a pan for each day,** and 9,999 in all. `?pan=8` opens the same one for everybody.
-  Games and a logbook are kept in the browser, and you can remove any row of the logbook.
+Open http://127.0.0.1:8080/?pan=8. The gold is "royal", "luck" and "agate", and the scales show that
+your rival, Pete, has made $150.00. Type these five words, and press Enter after each.
 
-## The assayer
+    introduces  milkshake  warping  noon  noon
 
-- **The best word** for a pan as it stands is the listed word, added ones included, that washes the
-  most gray words, spares every nugget still there, and isn't crude. Ties go to the shorter, then to
-  the first in the alphabet. There's none if no gold is left, or if no such word washes anything.
-- **A tip** is the best word, passing over all three rivals' swirls on that pan. He first says only
-  how many gray words it washes. His offer goes if the pan, its swirls or its tips change, and a
-  frozen tab that missed such a change is sold nothing.
-- A bought tip goes in the field, and isn't swirled. It stays on show during play, and is free from
-  then on, whether it's picked or he gives it again. Otherwise, with three bought or no word to
-  give, he says so and charges nothing.
-- **The pay** is the pan's worth less $20 for each tip, used or not, and never below $0.00. It's the
-  money on the scales, in the logbook and in the copied result, and it decides the verdict and the
-  winning sound. A row and a copied result give the number of tips, if any, but never their words.
-- Tips belong to their pan, and tabs share them. They and their fees outlast a reload and, until the
-  pan is logged, "Start over". For a reload past midnight, a pan with a tip counts as partway
-  through, even with no swirls.
-- **Practice** begins when any swirl of a logged pan is erased. The old tips and fees go, and from
-  then on a tip goes straight into the field, free, unlimited and not kept. The row never changes.
-- **A copied result's** second line ends with " (practice)" if its nuggets, its number of gray words
-  left or its number of tips differ from the pan's first weighing, even if that row was removed.
-  Otherwise it tells the first try's result, and has no mark.
-- **The report** on a weighed pan sets each swirl beside the best word for the pan just before it,
-  which may be a rival's. It says "Nothing to gain" if there was none, or "Best" if the swirl lost
-  no gold and washed at least as many. It closes if the pan or its swirls change.
-- "Retry from here" asks first, as "Start over" does, and keeps only the swirls before its row.
+They wash 130, 30, 10, 0 and 0 gray words, and none shares three letters with a nugget. That leaves
+the gold and 27 gray words, so the pan is 68.9% pure and pays $206.70. The page says "Eureka! You
+beat Pete by $56.70." You can now watch Pete's swirls, or read the assayer's report on your own.
 
-## Removing a row from the logbook
+## The rules
 
-- Each row has a "Remove" button, which asks first, as "Start over" does. The question goes if
-  another tab removes that row, or the page is left. A frozen tab that agrees late removes no other.
-- The row is then gone for good, in every tab, and "Earned" and "Won" add up just the rows that are
-  left. The logbook stays open, sorted as it was, with the focus inside it.
-- The pan keeps its swirls, tips and pay, and still opens by its number.
-- **In every other rule, the pan still counts as logged.** Its player has seen the rival's swirls,
-  and only a first weighing is logged, so it's never logged again. The question says so. Erasing it
-  begins practice, and while it's finished it opens against the rival that its row had.
-- Where a second try would say what the logbook keeps, it says that the pan was removed.
+### Swirls
 
-## What the brief left open
-
-- Purity is the gold's share of the weight, where a nugget weighs as much as 20 gray words. By
-  purity alone, one clean nugget would beat three, so the score is money: each nugget pays $1 for
-  each percent. Money decides who wins, so one nugget at 100% loses to three at 50%.
-- A rival needn't be beatable on every pan. Ida cleans pan 949, so a tie is the best there.
+- A swirl washes away every word that shares three or more different letters with it, gold included.
+- As you type, the gravel that would go turns blue, and the gold that would go turns red. Nothing
+  stops you from swirling it anyway.
 - A word that isn't listed is refused, and costs no swirl. A listed one always counts, even if it
-  washes nothing or has been used before.
-- A pan can be started over, but the logbook keeps only its first weighing.
-- The logbook doesn't list unfinished pans. They're saved, and open again by their number.
-- "Start over" asks first. If the pan or its swirls change meanwhile, by Back or in another tab, the
-  question goes and nothing is erased.
-- A pan that's finished and logged opens against its row's rival, and opening it leaves the choice
-  of rival alone. Picking a rival there shows their score and swirls, and becomes the choice. An
-  unfinished pan uses the choice. One that has just been weighed stays against the rival who was
-  played, until it's opened again or another is picked in that tab.
-- A fresh visit to an address with no number opens today's pan, whatever the tab has shown before.
-  Past midnight, an open game stays until "Today's pan" is pressed, and Back returns to it. A reload
-  keeps it only if it's partway through, and so does a visit or a Back that the browser treats as
-  one. Each such visit in a tab's history keeps its own pan. In a browser without the Navigation
-  API, those that are loaded again share the latest.
+  washes nothing or has been used before. The list has about 42,000 words in American spelling.
+- Click a gray word for a hint, which is a swirl that removes it and spares the gold. "List the
+  words" gives the same hints without a pointer. A hint goes when its pan does.
 - No hint or suggestion is one of the crude words in site/src/crude.stet. They still count when
-  they're typed in full. A rival may swirl one of the milder ones, since their swirls never change.
-- Games are kept in the browser's simple storage, which has no lock. So two tabs that save at almost
-  the same moment can lose a swirl or a tip, even on different pans. A browser that's killed can
-  lose a minute of saves, and one whose storage is full keeps them only until a reload. A tab that
-  has been open since before the assayer came, or before "Remove" did, saves nothing, and warns that
-  it couldn't.
+  they're typed in full.
+
+### The keys
+
+- The keys on the page are also a chart. A fuller key is in more of the gravel, a dot is a nugget
+  that has its letter, and a red key would cost you a nugget.
+- Taps count in the order that the keys were touched, even if they overlap, so a key that's held
+  keeps later ones waiting. A finger that moves more than 15 pixels is swiping, and types nothing.
+
+### The pay
+
+- Purity is the gold's share of the weight, rounded down to a tenth of a percent. A nugget weighs as
+  much as 20 gray words.
+- Each nugget is worth $1 for each percent. By purity alone, one clean nugget would beat three, but
+  by money, one at 100% loses to three at 50%.
+- The pay is the pan's worth less $20 for each tip, used or not, and is never below $0.00. It's the
+  money on the scales, in the logbook and in the copied result. It decides the verdict and the
+  winning sound.
+
+### Rivals
+
+- Pete knows words of up to five letters, Sal up to seven, and Ida of any length. They know only the
+  37,000 words that the list began with, and their swirls on a pan never change.
+- You see your rival's score from the start, and can watch their swirls once you've made yours.
+- A rival needn't be beatable on every pan. Ida cleans pan 949, so a tie is the best there.
+- An unfinished pan is played against your choice of rival. One that has just been weighed stays
+  against the rival who was played, until it's opened again or you pick another in that tab.
+- A finished pan opens against the rival of its first weighing, and leaves your choice alone.
+  Picking a rival there shows their score and swirls, and becomes your choice.
+
+### The assayer
+
+- The best word for a pan as it stands is the listed word that washes the most gray words, spares
+  every nugget still there, and isn't crude. Ties go to the shorter, then to the first in the
+  alphabet. There's none if no gold is left, or if no such word washes anything.
+- A tip is the best word, passing over all three rivals' swirls on that pan. The assayer sells up to
+  three a pan, and first says only how many gray words it washes.
+- A bought tip goes in the field, and isn't swirled. It stays on show during play, and is free from
+  then on, whether you pick it or he gives it again. Otherwise, with three bought or no word to
+  give, he says so and charges nothing.
+- Tips belong to their pan. They and their fees outlast a reload and, until the pan's first
+  weighing, "Start over". A row of the logbook and a copied result give the number of tips, if any,
+  but never their words.
+- His report on a weighed pan sets each swirl beside the best word for the pan just before it, which
+  may be a rival's. It says "Nothing to gain" if there was none, or "Best" if the swirl lost no gold
+  and washed at least as many. It closes if the pan or its swirls change.
+
+### First weighings and the logbook
+
+- A pan's first weighing is the only one that's logged, since after it you've seen the rival's
+  swirls. The logbook has a row for it, which never changes. Unfinished pans aren't listed.
+- "Remove" takes a row out for good, in every tab, and "Earned" and "Won" add up just the rows that
+  are left. The logbook stays open, sorted as it was, with the focus inside it.
+- The pan keeps its swirls, tips and pay. It also keeps its first weighing for every other rule, so
+  it's never logged again. The question that "Remove" asks says so.
+
+### Starting over, and practice
+
+- "Start over" erases a pan's swirls. "Retry from here", in the report, keeps only those before its
+  row.
+- Practice begins when any swirl is erased after the pan's first weighing. The old tips and fees go.
+  From then on a tip goes straight into the field, and is free, unlimited and not kept.
+- A result counts as practice if its nuggets, its number of gray words left or its number of tips
+  differ from the first weighing's. The page then says what the logbook keeps, or that the pan was
+  removed from it, and the copied result's second line ends with " (practice)". Any other result
+  tells what the first try did, and has no mark.
+
+### Questions
+
+- Erasing swirls, buying a tip and removing a row each ask first. The question goes if you leave the
+  page, or if Back or another tab changes what it's about. For erasing, that's the pan and its
+  swirls. For a tip, it's those and the pan's tips, and for a removal, it's that row.
+- A frozen tab that missed such a change, and agrees late, erases nothing, is sold nothing and
+  removes no other row.
+
+### Which pan opens
+
+- There are 9,999 pans, and an address such as `?pan=8` opens the same one for everybody, with any
+  game that you have there. "New pan" picks any other.
+- A fresh visit to an address with no number, or an impossible one, opens today's pan by your own
+  date, whatever the tab has shown before.
+- Past midnight, an open game stays until you press "Today's pan", and Back returns to it.
+- A reload keeps that game only if it's partway through, and so does a visit or a Back that the
+  browser treats as a reload. A pan with a tip counts as partway through, even with no swirls.
+- Each such visit in a tab's history keeps its own pan. In a browser without the Navigation API,
+  those that are loaded again share the latest.
+
+### Saving, and the browser
+
+- Games, tips, the logbook and your settings are kept in the browser, and its tabs share them.
 - Saved games that can't be read are set aside whole, and play goes on. A notice says so in every
   tab until it's dismissed, even after a reload. At the next save, the text is moved to the key
   "panning-for-words.unread", and any later ones to "panning-for-words.unread.2" and so on.
-- If the browser resets its graphics, the pan and the river are painted again once it has restored
-  them.
+- If the browser resets its graphics, the pan and the river are painted again once they're restored.
 - If the browser has stopped the audio, the next swirl starts it again, unless the sound is off. If
   the browser refuses, or takes over three seconds, that swirl is silent, and still counts.
-- The list has about 42,000 words in American spelling. It was written for this game and isn't
-  complete, so it still lacks some real words, and its regular endings make a few odd ones. The
-  rivals know only the 37,000 that it began with.
+- No button in the header or on the desk drops the keyboard's focus. A replay's button keeps it from
+  "Watch" to "Stop watching" and back, unless you move it.
 
-## The rules that it keeps
+## Known limits
 
-These are proved, by `stet prove`, of the functions that hold the rules. Where the proofs stop is
-said after the list.
+- The browser's storage has no lock. Two tabs that save at almost the same moment can lose a swirl,
+  a tip or a removal, with no warning, even on different pans.
+- A browser that's killed can lose a minute of saves, with no warning. If its storage is full, the
+  page warns you, and your changes last only until a reload, which also brings back a removed row.
+- A tab left open since before the assayer came, or before "Remove" did, saves nothing, and warns
+  that it couldn't.
+- If the site is rolled back to before "Remove", a save there forgets the removed pans, which can
+  then be logged again.
+- "Swirl" isn't one of the keys, so a tap on it that overlaps another does nothing.
+- On a phone, "Remove it" can appear where "Remove" was, so a slow double tap can remove a row.
+- On a phone 320 pixels wide, "Earned" runs into "Won" once it reaches $10,000.
+- If only the screen's pixel density changes, the pan stays at its old sharpness until it changes.
+- In high-contrast mode, no key is shown as fuller, red or used. The dots remain.
+- The word list was written for this game, and lacks some real words, such as "criterion" and
+  "assayer". Its regular endings make a few odd ones.
+- A rival swirls one of the milder crude words on 132 pans, such as 797. The list of crude words is
+  a matter of judgment, and lacks "queer", which is a hint on pan 1248.
 
-- A swirl washes a word away exactly when they share at least three different letters. What's left
-  in a pan is just the words that no swirl washed, by the same rule for gold and for gravel.
-- A pan that's dealt has three golden words and 197 gray ones. For each gray one there's a listed
-  word that washes it away and spares all three, which is its hint.
-- No hint or suggestion is on the list of crude words. That list has the six that the owner named,
-  and the rest are a matter of judgment.
-- Hints and rivals' swirls all come from the original list, and every word on it can be swirled.
-- A swirl is accepted exactly when it's listed and fewer than five have been made. One that's
-  refused changes nothing. A saved game comes back as its first five listed swirls, in their order.
-- A forecast comes true: the swirl takes that many gray words, and just the nuggets that it names.
-  The ledger has each swirl in order, with how much gravel and which nuggets the pan lost by it.
-- A rival makes five listed swirls on the player's deal, and loses no gold. Pete's words have at
-  most five letters, and Sal's seven.
-- A rival's swirls are given out exactly when the player has made five on the same deal, and they
-  earn just the score that was announced. The compiler stops the page from reading them directly.
-- The best word is listed, spares the gold that's left and isn't on the list of crude words. No
-  other such word washes more, or wins a tie with it, and its count is right. There's none exactly
-  when the gold is gone or no such word washes anything. A tip is the same, among the words that
-  none of the three rivals swirls on that deal.
-- The report has each swirl in order, with what it washed. It judges each against the best word for
-  the pan just before it, as "The assayer" says.
-- A weighing counts just the words that are left. Purity is the gold's share of the weight, rounded
-  down to a tenth of a percent, so it's 100% only with gold and no gravel. Each nugget is worth $1
-  for each percent. Any gold is worth something, and more gold or less gravel is never worth less.
-- The pay is the worth less $20 a tip, and never below $0.00. The pan that pays more wins.
-- A copied result's line of figures is marked as practice exactly when they differ from the first
-  weighing that it's given. That the page gives it the right one is only tested.
-- Saving a pan keeps the swirls that it's given, and changes no other pan and no tips. A first
-  weighing adds one row to the logbook, with both scores, the rival and the number of tips. No other
-  save changes the logbook.
-- Removing a row takes out just that row, and leaves the others in order. It changes no pan's
-  swirls, tips or first weighing, and no setting. The pan still counts as logged, so no save logs it
-  again, and its tips stay free.
-- A tip is free exactly when it has been bought or its pan is logged. Any other is sold exactly when
-  the pan has fewer than three, and its swirls and tips haven't changed since the offer. Buying adds
-  that tip, and changes nothing else.
-- Erasing does nothing if the pan's swirls have changed since the question. Otherwise it leaves the
-  swirls that it's told to keep, and drops the tips exactly when the pan is logged. It never
-  touches another pan, the logbook or the settings.
-- "New pan" never picks the number that it started from.
-- Taps wait in the order that they began, and each is given out once, as soon as its own finger and
-  all before it have lifted. Dropping a swipe drops no other finger's tap. Telling a swipe from a
-  tap, and hearing the fingers, are only tested.
+## What is proved
 
-These are proved too, but rest on Stet's experimental model of a page:
+`stet prove` proves these of the functions that hold the rules, for every input.
 
-- The page only erases swirls or buys a tip, in the ways above, after a yes. That the yes was to the
-  right question is only tested.
-- It only removes a row, in the way above, after a yes to the question that names that pan.
+- **Washing** follows its rule, for gold and gravel alike, and what's left is just what no swirl
+  washed. A swirl is accepted exactly when it's listed and fewer than five have been made, and a
+  refused one changes nothing. A forecast comes true, and the ledger gives what each swirl took.
+- **A deal** has three golden words and 197 gray ones. Each gray one has a hint that washes it away
+  and spares all three. No hint or suggestion is on the list of crude words.
+- **A rival** makes five swirls on the player's deal, within their length of word, and loses no
+  gold. Those are given out exactly when the player has made five on that deal, and earn just the
+  score that was announced. The compiler stops the page from reading them directly. They and the
+  hints all come from the original word list, and every word on that can be swirled.
+- **The best word, a tip and the report** are as "The assayer" says, with the right counts.
+- **Purity, worth and pay** are as "The pay" says, and the pan that pays more wins. Any gold is
+  worth something, and more gold or less gravel is never worth less.
+- **Saving** keeps the swirls that it's given, and changes no other pan and no tips. A first
+  weighing adds one row, with both scores, the rival and the number of tips, and no other save
+  changes the logbook. A saved game comes back as its first five listed swirls, in order.
+- **Buying** adds one tip and changes nothing else. It happens exactly when the tip isn't free, the
+  pan has fewer than three, and its swirls and tips are as they were at the offer. A tip is free
+  exactly when it has been bought or its pan has a first weighing.
+- **Erasing** does nothing if the swirls have changed since the question. Otherwise it leaves those
+  that it's told to keep, drops the tips exactly when the pan has a first weighing, and changes
+  nothing else.
+- **Removing a row** takes out just that row, and leaves the others in order. It changes no pan's
+  swirls, tips or first weighing, and no setting.
+- **A copied result** is marked as practice exactly when it differs from the first weighing that
+  it's given.
+- **"New pan"** never picks the number that it started from.
+- **The queue of taps** keeps them in the order that they began. It gives each out once, when its
+  own finger and all before it have lifted, and dropping a swipe drops no other finger's tap.
+
+These are proved too, but rest on Stet's experimental model of a page.
+
+- The page only erases swirls or buys a tip, in the ways above, after a yes. It only removes a row
+  in the way above after a yes to the question that names that pan.
 - A swirl's sound is only asked for after the swirl has been handed over for saving. The one
   function that asks for sounds asks for none when it's told that the sound is off.
 
-Where the proofs stop:
+## What is only tested
 
 - **It isn't proved that saved games are never lost.** The page could change them without going
-  through those rules. A slip that emptied the logbook without asking, or let a frozen tab save
-  over newer swirls, would pass every proof. Only tests guard against that.
-- It isn't proved that the page gives each rule the right pan, rival or sound setting, or shows its
-  answer. So a slip could show a rival's swirls early, or a tip that wasn't paid for.
-- It isn't proved that dealing, or a rival's play, always succeeds. Each stops with an error if the
-  word lists leave it no choice.
-
-These are only tested:
-
-- That the page shows what those rules work out. Page tests read back the scores, the forecast, the
-  ledger, the keys, the hints, the tips, the report, the logbook, and the list of words during a
-  replay. Most use pan 8, and one plays three other pans against a plain version of the rule.
-- That a tip isn't on the page until it's bought, and that the first weighing pays once for each
-  that was shown. Drawn sessions in two tabs check that, and other tests freeze a tab.
-- That the offer goes, and the report closes, when their pan changes, and that only a weighed pan
-  has a report.
-- The canvas. Tests read every word that it writes, which letters are highlighted, and both lines on
-  the rim, through a replay too. In pixels, they check the stones' colors, and that four stones and
-  the rim have ink where their letters belong. No test checks a letter's shape.
-  test/graphics_reset.mjs ends Chromium's graphics process, and finds every pixel back afterward.
-- That on pan 8, no word of any rival is in the page's text, tooltips or labels before the weighing,
-  and that playing Sal's words yourself earns exactly Sal's score. On other pans, a hint or a gray
-  word may happen to be one that a rival plays.
-- That a hint goes when its pan does, and that the page's keys edit the field as real ones do, under
-  up to three fingers at once. test/thumbs.mjs adds fingers that slip, and a screen reader's bare
-  clicks. All of these touches are emulated.
-- That the keys, the dialogs' titles and the weighing's focus are in sight on seven sizes of screen,
-  and the offer and the report's rows on four.
-- That no button in the header or on the desk drops the keyboard's focus, and that a replay's keeps
-  it from "Watch" to "Stop watching" and back, unless the player moves it.
-- That "Start over" and "Retry from here" erase the swirls that they asked about and no others,
-  whatever another tab does meanwhile, and that their question goes when the pan changes.
-- That "Earned" and "Won" add up just the rows that are listed, that each "Remove" asks about its
-  own row, and that the question goes when that row does. Drawn sessions in two tabs are compared
-  with a plain model. Other tests check the order, the focus, a frozen tab, Back and six sizes of
-  screen.
-- Which rival a pan is shown against. Drawn sessions in two tabs are compared with a plain model,
-  and test/back_cache.mjs tries a page that Chromium kept alive for Back.
-- That unreadable saves are kept, and that their notice stays until it's dismissed.
-- That changing the rival or the sound leaves the logbook and other games alone.
-- That a number always deals the same pan, of 200 different listed words. test/every_deal.stet holds
-  all 9,999 to what was published, with every hint that wasn't crude. A test does the same for the
-  original word list, and another adds 5,000 made-up words and finds three pans unchanged.
-- That every rival can play every pan, and makes the swirls that were published.
-  test/rival_swirls.stet tries every tenth pan. `stet run --release slow/every_pan.stet` tries them
-  all, in about a minute, and isn't part of `stet test`.
-- That four regular families of adverbs and nouns are listed. No test can say what else is missing.
-- That today's pan follows the player's own date, that a fresh visit opens it, and that an
-  unfinished game outlasts midnight. Drawn visits, reloads and returns are compared with a plain
-  model, and test/bookmark.mjs tries pages that Chromium kept alive for Back.
-- Which sound each swirl asks for, and that none is asked for while the sound is off. test/audio.mjs
-  has Chromium stop the audio and refuse to resume it, and fakes Safari's "interrupted". No test
-  listens to the sound itself.
-- That tabs share a pan's swirls, even if one was frozen while another played.
-- How amounts are written out, the rivals' choice of words, the word endings, the layout of the
-  stones, their motion, and the browser's storage.
+  through the rules above. A slip that emptied the logbook without asking, or let a frozen tab save
+  over newer swirls, would pass every proof.
+- **It isn't proved that the page uses the rules rightly.** A slip could give a rule the wrong pan,
+  rival, first weighing or sound setting, or show something other than its answer, such as a rival's
+  swirls too early or a tip that wasn't paid for. Page tests read it back, mostly on pan 8.
+- **It isn't proved that dealing, or a rival's play, always succeeds.** Each stops with an error if
+  the word lists leave it no choice. The tests hold all 9,999 deals, and the rivals' swirls on every
+  tenth, to what was published. `stet run --release slow/every_pan.stet` tries the rivals on every
+  pan, in about a minute, and isn't part of `stet test`.
+- Which pan opens, which rival is shown, the logbook's totals and the fees paid in two tabs are
+  compared with plain models, in sessions that are drawn at random.
+- It's only tested that a yes to erase or buy was to the right question, that questions go when they
+  should, and that unreadable saves are kept.
+- Hearing the fingers, telling a swipe from a tap, the focus, the layout, the canvas, the choice of
+  sound, the word endings and how amounts are written are all only tested too.
+- All touches in the tests are emulated. No test listens to the sound, checks a letter's shape or
+  uses a real screen reader.
 
 ## The code
 
-All of it is in site/src.
+The code is in site/src, and each file's tests are beside it. The page tests share their steps and
+saves in playing.tests, and helpers.tests has plain versions of the rules to check against. The
+scripts in test/ do what a page test can't.
 
 | Part | Files |
 |-|-|
-| The rules, with their claims | word, lexicon, crude, deal, pan, assay, assayer, rival, opponent, notebook |
+| The rules, with their claims | word, lexicon, crude, deal, pan, assay, assayer, rival, opponent, notebook, taps |
 | The word lists | words/, with inflection for their endings |
+| What's saved | saves, lost_games |
+| The open pan, and its rival | address, game, shown_rival, replay |
+| What the player does | field, moves, question |
 | Where the stones lie, and how they move | stone, heap, motion |
-| The state | game, history_entry, replay, taps, lost_games |
 | The canvases | pan_canvas, paint_pan, paint_stone, lettering, river |
-| The rest of the page | app, scales, swirl_form, keyboard, ledger, weighing, hints, tips, report, logbook, remove_row, start_over, help, wording, sound |
+| The desk | scales, swirl_form, keyboard, key_button, ledger, tips, weighing, start_over |
+| The dialogs | help, hints, report, logbook, remove_row, wide_dialog |
+| The rest of the page | app, wording, sound |
 
-**To add a word,** put it in site/src/words/added: in nouns.txt or verbs.txt if its endings are
-regular, and otherwise in others.txt, with each form written out. It must be 3 to 18 small letters.
-The player can then swirl it, and it may be suggested, or be a tip or a report's best word. No deal,
-hint or rival changes, since those use only the original lists, which are directly in words/. Leave
-those alone, and remove no word, or saved games and shared links would change their meaning.
-`stet test --scripts` fails if the original lists change. If a new word is crude, put it in
-crude.stet too.
+To add a word, put it in site/src/words/added: in nouns.txt or verbs.txt if its endings are regular,
+and otherwise in others.txt, with each form written out. It must be 3 to 18 small letters, and if
+it's crude, it goes in crude.stet too. The player can then swirl it, and it may be suggested, or be
+a tip or a report's best word. No deal, hint or rival changes, since those use only the original
+lists, which are directly in words/. Leave those alone, and remove no word, or saved games and
+shared links would change their meaning. `stet test --scripts` fails if the original lists change.
 
 The page uses Stet's look, icons, dialog, toasts, tooltips, combobox and data table. The ledger and
 the weighing don't use the data table, since they're plain lists of steps, with no columns.

@@ -193,6 +193,7 @@ These are proved too, but rest on Stet's experimental model of a page.
 
 - The page only erases swirls or buys a tip, in the ways above, after a yes. It only removes a row
   in the way above after a yes to the question that names that pan.
+- Every question is asked by one function. That it takes them down on leaving is only tested.
 - A swirl's sound is only asked for after the swirl has been handed over for saving. The one
   function that asks for sounds asks for none when it's told that the sound is off.
 

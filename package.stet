@@ -10,7 +10,4 @@ limits site
   // Tests hear the page through a port, and no other file may go around it.
   only site/src/sound may use Media
 
-  // A question that's asked any other way would still be up when Back returns to the page.
-  only site/src/question may use widgets/dialog.confirm
-
 ui site/

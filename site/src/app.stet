@@ -12,6 +12,7 @@ import ./logbook { Logbook }
 import ./moves
 import ./notebook
 import ./pan_canvas { PanCanvas }
+import ./question
 import ./replay
 import ./river { River }
 import ./scales { Scales }
@@ -29,6 +30,9 @@ claim never uses Speaker except [sound.play_sound]
 
 // The browser may throw when it's asked for a sound, so a swirl is always saved first.
 claim before Speaker.play_swirl(_, _) { moves.save returned _ }
+
+// A question that was asked any other way would still be up when Back returns to the page.
+claim never uses dialog.confirm except [question.ask]
 
 // Swirls are only erased once the player has agreed to it.
 claim before notebook.Notebook.erase(_, _, _, _) { dialog.confirm returned true }

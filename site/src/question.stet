@@ -1,5 +1,5 @@
-// Asking for a yes before something that can't be undone. package.stet has every question come
-// through here.
+// Asking for a yes before something that can't be undone. A claim in app.stet has every question
+// come through here.
 import browser
 import widgets/dialog
 
